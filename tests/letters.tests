@@ -1,0 +1,30 @@
+// Helpers for queues whose items are letters.
+import playqueue { Entry, PlayQueue }
+
+pub type Letters = PlayQueue<Char>
+
+// Returns a queue whose source is these letters, after some presses of Next.
+pub fn playing(source: Str, presses: Size = 1) -> Letters {
+  var queue = PlayQueue.new(source.char_list())
+  press_next(edit queue, presses)
+  queue
+}
+
+// Presses Next, and returns what played.
+pub fn press_next(edit queue: Letters, presses: Size) -> ignorable Text {
+  var heard = ""
+  for _ in 0..presses {
+    if queue.next() { heard.add(current(queue)) }
+  }
+
+  heard
+}
+
+pub fn spelled(entries: [Entry<Char>]) -> Text { entries.map(entry => "{entry.item}").join("") }
+
+pub fn current(queue: Letters) -> Text { queue.current().map(entry => "{entry.item}") else "" }
+
+// Draws the history, the current item and the first upcoming rows, as in "ab[c]de".
+pub fn picture(queue: Letters, rows: Size = 8) -> Text {
+  "{spelled(queue.history())}[{current(queue)}]{spelled(queue.upcoming(rows))}"
+}
