@@ -17,6 +17,7 @@ pub type Origin = entry.Origin
 pub type PlayQueue<Item: Owned + Copy> {
   // The history, and then the current entry.
   played: List<Entry<Item>> = [],
+  queued: Deque<Entry<Item>> = Deque(),
   source: Source<Item>,
   maker: EntryMaker,
 }
@@ -34,14 +35,27 @@ pub fn PlayQueue.history(self) -> [Entry<Item>] { @played[..max(@played.size - 1
 pub fn PlayQueue.current(self) -> Entry<Item>? { @played.last() }
 
 // Returns what the next `count` calls of `next` would play. It's shorter if they'd reach the end.
-pub fn PlayQueue.upcoming(self, count: Size) -> List<Entry<Item>> { @source.upcoming(count) }
+pub fn PlayQueue.upcoming(self, count: Size) -> List<Entry<Item>> {
+  by_hand = List.filled_by(min(count, @queued.size), row => @queued[row])
+  by_hand + @source.upcoming(count - by_hand.size)
+}
 
 // Returns the source in its own order, whether or not shuffle is on.
 pub fn PlayQueue.source_entries(self) -> [Entry<Item>] { @source.entries }
 
 // Plays the first upcoming entry. If there isn't one, it returns false and changes nothing.
 pub fn PlayQueue.next(edit self) -> ignorable Bool {
-  following = @source.advance() else return false
+  following = @queued.pop_front() else @source.advance() else return false
   @played.push(following)
   true
+}
+
+// Queues an item ahead of everything that's upcoming.
+pub fn PlayQueue.play_next(edit self, take item: Item) {
+  @queued.push_front(@maker.make(:queued, item))
+}
+
+// Queues an item behind the other hand-queued items, and ahead of the source.
+pub fn PlayQueue.add_to_queue(edit self, take item: Item) {
+  @queued.push_back(@maker.make(:queued, item))
 }
