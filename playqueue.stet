@@ -12,6 +12,10 @@ import ./src/source { Source }
 pub type Entry<Item: Owned + Copy> = entry.Entry<Item>
 pub type Origin = entry.Origin
 
+// With `all`, a new lap begins whenever one ends. With `one`, an item that finishes plays again,
+// but Next moves on as it does with `off`.
+pub type Repeat = off | all | one
+
 // Items are copied into the lists that a queue returns, so an id makes a better Item than a large
 // record does.
 pub type PlayQueue<Item: Owned + Copy> {
@@ -20,6 +24,7 @@ pub type PlayQueue<Item: Owned + Copy> {
   queued: Deque<Entry<Item>> = Deque(),
   source: Source<Item>,
   maker: EntryMaker,
+  pub readonly repeat: Repeat = :off,
 }
 
 // Nothing is current until the first call of `next`.
@@ -37,7 +42,7 @@ pub fn PlayQueue.current(self) -> Entry<Item>? { @played.last() }
 // Returns what the next `count` calls of `next` would play. It's shorter if they'd reach the end.
 pub fn PlayQueue.upcoming(self, count: Size) -> List<Entry<Item>> {
   by_hand = List.filled_by(min(count, @queued.size), row => @queued[row])
-  by_hand + @source.upcoming(count - by_hand.size)
+  by_hand + @source.upcoming(count - by_hand.size, @repeat is :all)
 }
 
 // Returns the source in its own order, whether or not shuffle is on.
@@ -45,9 +50,16 @@ pub fn PlayQueue.source_entries(self) -> [Entry<Item>] { @source.entries }
 
 // Plays the first upcoming entry. If there isn't one, it returns false and changes nothing.
 pub fn PlayQueue.next(edit self) -> ignorable Bool {
-  following = @queued.pop_front() else @source.advance() else return false
+  following = @queued.pop_front() else @source.advance(@repeat is :all) else return false
   @played.push(following)
   true
+}
+
+// Call this when the current item ends by itself. It returns true if the player should now start
+// `current()`, and false if it should stop.
+pub fn PlayQueue.finish(edit self) -> Bool {
+  if @repeat is :one and not @played.is_empty() { return true }
+  @next()
 }
 
 // Queues an item ahead of everything that's upcoming.
@@ -59,3 +71,5 @@ pub fn PlayQueue.play_next(edit self, take item: Item) {
 pub fn PlayQueue.add_to_queue(edit self, take item: Item) {
   @queued.push_back(@maker.make(:queued, item))
 }
+
+pub fn PlayQueue.set_repeat(edit self, repeat: Repeat) { @repeat = repeat }
