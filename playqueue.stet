@@ -7,6 +7,7 @@
 pub module
 
 import ./src/entry { EntryMaker }
+import ./src/lap_order
 import ./src/source { Source }
 
 pub type Entry<Item: Owned + Copy> = entry.Entry<Item>
@@ -48,6 +49,8 @@ pub fn PlayQueue.upcoming(self, count: Size) -> List<Entry<Item>> {
 // Returns the source in its own order, whether or not shuffle is on.
 pub fn PlayQueue.source_entries(self) -> [Entry<Item>] { @source.entries }
 
+pub fn PlayQueue.is_shuffled(self) -> Bool { @source.order is :shuffled(_) }
+
 // Plays the first upcoming entry. If there isn't one, it returns false and changes nothing.
 pub fn PlayQueue.next(edit self) -> ignorable Bool {
   following = @queued.pop_front() else @source.advance(@repeat is :all) else return false
@@ -73,3 +76,14 @@ pub fn PlayQueue.add_to_queue(edit self, take item: Item) {
 }
 
 pub fn PlayQueue.set_repeat(edit self, repeat: Repeat) { @repeat = repeat }
+
+// Begins a shuffled lap, in which the latest source entry to play has had its turn. If shuffle is
+// already on, it shuffles again. Pass a fresh random number, which decides the later laps too.
+pub fn PlayQueue.shuffle(edit self, random_number: i128) {
+  @source.restart(lap_order.shuffle_from(random_number))
+}
+
+// Carries on in the source's order, after the latest source entry to play.
+pub fn PlayQueue.unshuffle(edit self) {
+  if @is_shuffled() { @source.restart(:listed) }
+}

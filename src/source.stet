@@ -1,12 +1,34 @@
 // The source list, and how far playback has got through it. A lap is one pass through the list. A
 // position counts entries in the list's own order, and a row counts them in the order they'll play.
 
-import ./entry { Entry }
+import ./entry { Entry, Id }
+import ./lap_order { Order, positions }
+
+// Playback is on the entry that it played last. If there isn't one, it's in the gap before a
+// position, which may be the end of the list.
+type Place = on(Size) | before(Size)
+
+fn Place.position(self) -> Size? {
+  match self {
+    :on(position) => position
+    :before(_) => none
+  }
+}
+
+// Returns the position that comes next in the list's own order.
+fn Place.following(self) -> Size {
+  match self {
+    :on(position) => position + 1
+    :before(position) => position
+  }
+}
 
 pub type Source<Item: Owned + Copy> {
   pub readonly entries: List<Entry<Item>>,
   // The positions that this lap has yet to play, in the order that it will.
   pub readonly waiting: Deque<Size>,
+  place: Place = :before(0),
+  pub readonly order: Order = :listed,
 }
 
 pub fn Source.new(take entries: List<Entry<Item>>) -> Source<Item> {
@@ -17,10 +39,13 @@ pub fn Source.new(take entries: List<Entry<Item>>) -> Source<Item> {
 // Returns the next `count` entries to play, or all of them if there are fewer.
 pub fn Source.upcoming(self, count: Size, repeats: Bool) -> List<Entry<Item>> {
   var rows = List.filled_by(min(count, @waiting.size), row => @waiting[row])
+  var order = @order
   while rows.size < count and @has_row(rows.size, repeats) {
     decreases count - rows.size
 
-    rows.extend(positions(0, @entries.size).first_items(count - rows.size))
+    order = order.next()
+    lap = order.lap_after(rows.last() else @place.position(), @ids())
+    rows.extend(lap.first_items(count - rows.size))
   }
 
   rows.map(position => @entries[position])
@@ -32,10 +57,28 @@ pub fn Source.has_row(self, row: Int, repeats: Bool) -> Bool {
 
 // Moves on to the next entry and returns it, or returns none at the end.
 pub fn Source.advance(edit self, repeats: Bool) -> Entry<Item>? {
-  if repeats and @waiting.is_empty() { @waiting = Deque.of(positions(0, @entries.size)) }
-  @entries[try @waiting.pop_front()]
+  if not @has_row(0, repeats) { return none }
+  if @waiting.is_empty() {
+    @order = @order.next()
+    @waiting = Deque.of(@order.lap_after(@place.position(), @ids()))
+  }
+
+  position = @waiting.remove(0)
+  @place = :on(position)
+  @entries[position]
 }
 
-fn positions(from: Size, to: Size) -> List<Size> {
-  List.filled_by(to - from, offset => from + offset)
+// Begins a lap from where playback is. A shuffled one has every other entry, and a listed one has
+// the entries that follow.
+pub fn Source.restart(edit self, order: Order) {
+  @order = order
+  @waiting = Deque.of(
+    if order is :shuffled(_) {
+      order.lap(@ids()).filter(other => @place != :on(other))
+    } else {
+      positions(@place.following(), @entries.size)
+    }
+  )
 }
+
+fn Source.ids(self) -> List<Id> { @entries.map(each => each.id) }

@@ -28,3 +28,7 @@ pub fn current(queue: Letters) -> Text { queue.current().map(entry => "{entry.it
 pub fn picture(queue: Letters, rows: Size = 8) -> Text {
   "{spelled(queue.history())}[{current(queue)}]{spelled(queue.upcoming(rows))}"
 }
+
+pub fn sorted(letters: Str) -> Text {
+  letters.char_list().sorted().map(letter => "{letter}").join("")
+}

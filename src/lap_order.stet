@@ -1,0 +1,51 @@
+// The order of a whole lap. A shuffled lap's order comes from its seed, and each seed leads to the
+// next, so laps that haven't begun can be listed just as they'll play.
+
+import random
+import ./entry { Id }
+
+pub type Order = listed | shuffled(seed: u64)
+
+// Returns the shuffle that comes of a caller's random number, or of the last lap's seed.
+pub fn shuffle_from(number: i128) -> Order {
+  var rng = random.new(number)
+  :shuffled(rng.next())
+}
+
+// Returns the order of the lap after this one.
+pub fn Order.next(self) -> Order {
+  match self {
+    :listed => :listed
+    :shuffled(seed) => shuffle_from(seed)
+  }
+}
+
+// Returns each position in `ids` once. In a shuffle, an entry's rank depends only on the seed and
+// its own id, so adding, removing or moving one entry doesn't reorder the others.
+pub fn Order.lap(self, ids: [Id]) -> List<Size> {
+  var lap = positions(0, ids.size)
+  if self is :shuffled(seed) {
+    ranks = ids.map(id => rank(id, seed))
+    lap.sort_by_int(position => ranks[position])
+  }
+
+  lap
+}
+
+// Returns the lap to play straight after the entry at position `last`.
+pub fn Order.lap_after(self, last: Size?, ids: [Id]) -> List<Size> {
+  var lap = @lap(ids)
+
+  // A shuffle that played the same entry twice running would sound broken.
+  if self is :shuffled(_) and lap.size > 1 and last == lap[0] { lap.swap(0, 1) }
+  lap
+}
+
+pub fn positions(from: Size, to: Size) -> List<Size> {
+  List.filled_by(to - from, offset => from + offset)
+}
+
+fn rank(id: Id, seed: u64) -> Int {
+  var rng = random.stream(seed, id)
+  Int(rng.next() >> 1)
+}
