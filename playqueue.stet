@@ -65,6 +65,19 @@ pub fn PlayQueue.finish(edit self) -> Bool {
   @next()
 }
 
+// Goes back to the last entry of the history, and returns the current one to the hand-queued items
+// or to its lap. If the history is empty, it returns false and changes nothing.
+pub fn PlayQueue.previous(edit self) -> ignorable Bool {
+  if @played.size < 2 { return false }
+  left = @played.remove(@played.size - 1)
+  match left.origin {
+    :queued => @queued.push_front(left)
+    :source => @source.rewind()
+  }
+
+  true
+}
+
 // Queues an item ahead of everything that's upcoming.
 pub fn PlayQueue.play_next(edit self, take item: Item) {
   @queued.push_front(@maker.make(:queued, item))
@@ -86,4 +99,10 @@ pub fn PlayQueue.shuffle(edit self, random_number: i128) {
 // Carries on in the source's order, after the latest source entry to play.
 pub fn PlayQueue.unshuffle(edit self) {
   if @is_shuffled() { @source.restart(:listed) }
+}
+
+// Forgets all but the last `count` entries of the history, which otherwise grows with every play.
+pub fn PlayQueue.trim_history(edit self, count: Size) {
+  @played.remove_range(0, max(@history().size - count, 0))
+  @source.keep_last_steps(@played.count(each => each.origin is :source))
 }

@@ -1,6 +1,8 @@
 // The source list, and how far playback has got through it. A lap is one pass through the list. A
 // position counts entries in the list's own order, and a row counts them in the order they'll play.
 
+part rewind
+
 import ./entry { Entry, Id }
 import ./lap_order { Order, positions }
 
@@ -29,6 +31,8 @@ pub type Source<Item: Owned + Copy> {
   pub readonly waiting: Deque<Size>,
   place: Place = :before(0),
   pub readonly order: Order = :listed,
+  steps: List<Step> = [],
+  steps_since_restart: Size = 0,
 }
 
 pub fn Source.new(take entries: List<Entry<Item>>) -> Source<Item> {
@@ -58,6 +62,7 @@ pub fn Source.has_row(self, row: Int, repeats: Bool) -> Bool {
 // Moves on to the next entry and returns it, or returns none at the end.
 pub fn Source.advance(edit self, repeats: Bool) -> Entry<Item>? {
   if not @has_row(0, repeats) { return none }
+  @record_step(1)
   if @waiting.is_empty() {
     @order = @order.next()
     @waiting = Deque.of(@order.lap_after(@place.position(), @ids()))
@@ -72,13 +77,26 @@ pub fn Source.advance(edit self, repeats: Bool) -> Entry<Item>? {
 // the entries that follow.
 pub fn Source.restart(edit self, order: Order) {
   @order = order
+  @steps_since_restart = 0
+  @set_waiting(order.lap(@ids()))
+}
+
+// Makes these rows the rest of the lap, apart from the entry that playback is on. A listed lap has
+// no order of its own, so it takes whatever follows in the list instead.
+fn Source.set_waiting(edit self, rows: [Size]) {
   @waiting = Deque.of(
-    if order is :shuffled(_) {
-      order.lap(@ids()).filter(other => @place != :on(other))
-    } else {
+    if @order is :listed {
       positions(@place.following(), @entries.size)
+    } else {
+      rows.filter(position => @place != :on(position))
     }
   )
 }
 
 fn Source.ids(self) -> List<Id> { @entries.map(each => each.id) }
+
+fn positions_by_id<Item: Owned + Copy>(entries: [Entry<Item>]) -> Map<Id, Size> {
+  var position_of = Map<Id, Size>()
+  for position, each in entries { position_of[each.id] = position }
+  position_of
+}

@@ -1,0 +1,70 @@
+// Going back. Each play of a source entry leaves a Step that says how to undo it. Steps name
+// entries by id, since the list may be edited before they're undone.
+
+part of source
+
+type Step {
+  // The entry that playback was on, and the one that came next in the list.
+  on: Id?,
+  following: Id?,
+  // The entries that this step took from the lap that it began in.
+  taken: List<Id>,
+  // That lap, if the step ran past the end of it.
+  ended: EndedLap?,
+}
+
+// Any entry whose id is above `newest` was added after the lap ended.
+type EndedLap { order: Order, newest: Id }
+
+// Records a step that's about to take the first `count` upcoming rows.
+fn Source.record_step(edit self, count: Size) {
+  step = Step {
+    on: @place.position().map(position => @entries[position].id),
+    following: @entries.get(@place.following())?.id,
+    taken: List.filled_by(min(count, @waiting.size), row => @entries[@waiting[row]].id),
+    ended: if count > @waiting.size {
+      @ids().max().map(newest => EndedLap { order: @order, newest })
+    } else {
+      none
+    },
+  }
+
+  @steps.push(step)
+  @steps_since_restart += 1
+}
+
+// Undoes the latest play of a source entry.
+pub fn Source.rewind(edit self) {
+  step = @steps.pop() else panic("each source entry that played has a step")
+  position_of = positions_by_id(@entries)
+  var returned = step.taken.filter_map(id => position_of.get(id))
+  if @steps_since_restart == 0 {
+    // The step's own lap was abandoned, so this lap now begins one entry earlier.
+    returned = if @place is :on(position) { [position] } else { [] }
+  } else {
+    @steps_since_restart -= 1
+    if step.ended is some(lap) { @reopen(lap) }
+  }
+
+  @place = step.place_before(position_of) else :before(@place.position() else @place.following())
+  @set_waiting(Set.of(returned + @waiting.into_list()).keys())
+}
+
+// Goes to where a lap ended, which leaves only the entries that were added later to play.
+fn Source.reopen(edit self, lap: EndedLap) {
+  last_known = @entries.find_last_where(each => each.id <= lap.newest)
+  @place = :before(if last_known is some(position) { position + 1 } else { 0 })
+  @order = lap.order
+  @set_waiting(@order.lap(@ids()).filter(position => @entries[position].id > lap.newest))
+}
+
+pub fn Source.keep_last_steps(edit self, count: Size) {
+  @steps.remove_range(0, @steps.size - count)
+  @steps_since_restart = min(@steps_since_restart, count)
+}
+
+// Returns where playback was before this step, or none if the entries around it have gone.
+fn Step.place_before(self, position_of: Map<Id, Size>) -> Place? {
+  if @on is some(id) and position_of.get(id) is some(position) { return :on(position) }
+  :before(try position_of.get(try @following))
+}
