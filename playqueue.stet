@@ -17,6 +17,18 @@ pub type Origin = entry.Origin
 // but Next moves on as it does with `off`.
 pub type Repeat = off | all | one
 
+// Why a call failed. A call that fails changes nothing.
+pub type Refusal = no_such_row(Int) | no_such_position(Int)
+
+Refusal is Shown {
+  fn text(self) -> Text {
+    match self {
+      :no_such_row(row) => "the upcoming list has no row {row}"
+      :no_such_position(position) => "the source has no position {position}"
+    }
+  }
+}
+
 // Items are copied into the lists that a queue returns, so an id makes a better Item than a large
 // record does.
 pub type PlayQueue<Item: Owned + Copy> {
@@ -53,8 +65,8 @@ pub fn PlayQueue.is_shuffled(self) -> Bool { @source.order is :shuffled(_) }
 
 // Plays the first upcoming entry. If there isn't one, it returns false and changes nothing.
 pub fn PlayQueue.next(edit self) -> ignorable Bool {
-  following = @queued.pop_front() else @source.advance(@repeat is :all) else return false
-  @played.push(following)
+  if not @has_row(0) { return false }
+  @play_row(0)
   true
 }
 
@@ -76,6 +88,19 @@ pub fn PlayQueue.previous(edit self) -> ignorable Bool {
   }
 
   true
+}
+
+// Plays a row of the upcoming list. The source entries before it lose their turn, and don't enter
+// the history. The hand-queued items before it stay queued.
+pub fn PlayQueue.skip_to(edit self, row: Int) fails Refusal {
+  if not @has_row(row) { fail :no_such_row(row) }
+  @play_row(row)
+}
+
+// Plays an entry of the source, and begins a lap from it.
+pub fn PlayQueue.play_source(edit self, position: Int) fails Refusal {
+  @check_position(position)
+  @played.push(@source.play_position(position))
 }
 
 // Queues an item ahead of everything that's upcoming.
@@ -105,4 +130,22 @@ pub fn PlayQueue.unshuffle(edit self) {
 pub fn PlayQueue.trim_history(edit self, count: Size) {
   @played.remove_range(0, max(@history().size - count, 0))
   @source.keep_last_steps(@played.count(each => each.origin is :source))
+}
+
+fn PlayQueue.has_row(self, row: Int) -> Bool {
+  row >= 0 and (row < @queued.size or @source.has_row(row - @queued.size, @repeat is :all))
+}
+
+fn PlayQueue.play_row(edit self, row: Int) {
+  chosen = if row < @queued.size {
+    @queued.remove(row)
+  } else {
+    @source.play_row(row - @queued.size)
+  }
+
+  @played.push(chosen)
+}
+
+fn PlayQueue.check_position(self, position: Int) fails Refusal {
+  if not 0 <= position < @source.entries.size { fail :no_such_position(position) }
 }

@@ -6,17 +6,17 @@ import ./entry { Id }
 
 pub type Order = listed | shuffled(seed: u64)
 
-// Returns the shuffle that comes of a caller's random number, or of the last lap's seed.
+// Mixes a caller's random number, so that numbers that are close together don't share their laps.
 pub fn shuffle_from(number: i128) -> Order {
   var rng = random.new(number)
   :shuffled(rng.next())
 }
 
-// Returns the order of the lap after this one.
-pub fn Order.next(self) -> Order {
+// Returns the order of the lap that comes next, once `skipped` laps have been passed over.
+pub fn Order.next(self, skipped: Int = 0) -> Order {
   match self {
     :listed => :listed
-    :shuffled(seed) => shuffle_from(seed)
+    :shuffled(seed) => :shuffled(seed +% u64.wrap(skipped) +% 1)
   }
 }
 
@@ -32,8 +32,18 @@ pub fn Order.lap(self, ids: [Id]) -> List<Size> {
   lap
 }
 
+// Returns the lap that comes `skipped` laps after the next, if this one ends on position `last`. It
+// doesn't work out the laps in between.
+pub fn Order.later_lap(self, skipped: Int, last: Size?, ids: [Id]) -> List<Size> {
+  // Two entries can only take turns.
+  if skipped == 0 or ids.size <= 2 { return @next().lap_after(last, ids) }
+
+  // With more, how a lap ends doesn't depend on the lap before it.
+  @next(skipped).lap_after(@next(skipped - 1).lap(ids).last(), ids)
+}
+
 // Returns the lap to play straight after the entry at position `last`.
-pub fn Order.lap_after(self, last: Size?, ids: [Id]) -> List<Size> {
+fn Order.lap_after(self, last: Size?, ids: [Id]) -> List<Size> {
   var lap = @lap(ids)
 
   // A shuffle that played the same entry twice running would sound broken.

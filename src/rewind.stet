@@ -16,13 +16,13 @@ type Step {
 // Any entry whose id is above `newest` was added after the lap ended.
 type EndedLap { order: Order, newest: Id }
 
-// Records a step that's about to take the first `count` upcoming rows.
-fn Source.record_step(edit self, count: Size) {
+// Records a step that's about to take this lap's first `taken` rows.
+fn Source.record_step(edit self, taken: Size, ends_lap: Bool) {
   step = Step {
     on: @place.position().map(position => @entries[position].id),
     following: @entries.get(@place.following())?.id,
-    taken: List.filled_by(min(count, @waiting.size), row => @entries[@waiting[row]].id),
-    ended: if count > @waiting.size {
+    taken: List.filled_by(taken, row => @entries[@waiting[row]].id),
+    ended: if ends_lap {
       @ids().max().map(newest => EndedLap { order: @order, newest })
     } else {
       none

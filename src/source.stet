@@ -43,13 +43,12 @@ pub fn Source.new(take entries: List<Entry<Item>>) -> Source<Item> {
 // Returns the next `count` entries to play, or all of them if there are fewer.
 pub fn Source.upcoming(self, count: Size, repeats: Bool) -> List<Entry<Item>> {
   var rows = List.filled_by(min(count, @waiting.size), row => @waiting[row])
-  var order = @order
+  var laps = 0
   while rows.size < count and @has_row(rows.size, repeats) {
     decreases count - rows.size
 
-    order = order.next()
-    lap = order.lap_after(rows.last() else @place.position(), @ids())
-    rows.extend(lap.first_items(count - rows.size))
+    rows.extend(@later_lap(laps).first_items(count - rows.size))
+    laps += 1
   }
 
   rows.map(position => @entries[position])
@@ -59,18 +58,42 @@ pub fn Source.has_row(self, row: Int, repeats: Bool) -> Bool {
   row >= 0 and (row < @waiting.size or (repeats and not @entries.is_empty()))
 }
 
-// Moves on to the next entry and returns it, or returns none at the end.
-pub fn Source.advance(edit self, repeats: Bool) -> Entry<Item>? {
-  if not @has_row(0, repeats) { return none }
-  @record_step(1)
-  if @waiting.is_empty() {
-    @order = @order.next()
-    @waiting = Deque.of(@order.lap_after(@place.position(), @ids()))
+// Plays an upcoming row, which may be in a later lap, and passes over those before it.
+pub fn Source.play_row(edit self, row: Int) -> Entry<Item> {
+  require @has_row(row, repeats: true)
+
+  beyond = row - @waiting.size
+  if beyond < 0 {
+    @record_step(taken: row + 1, ends_lap: false)
+    return @play_waiting(row)
   }
 
-  position = @waiting.remove(0)
+  @record_step(taken: @waiting.size, ends_lap: true)
+  skipped = beyond / @entries.size
+  @waiting = Deque.of(@later_lap(skipped))
+  @order = @order.next(skipped)
+  @play_waiting(beyond % @entries.size)
+}
+
+// Plays the entry at a position, and begins a lap from there.
+pub fn Source.play_position(edit self, position: Size) -> Entry<Item> {
+  require position < @entries.size
+
+  @record_step(taken: 0, ends_lap: false)
+  @place = :on(position)
+  @restart(@order.next())
+  @entries[position]
+}
+
+fn Source.play_waiting(edit self, row: Size) -> Entry<Item> {
+  position = @waiting[row]
+  for _ in 0..row + 1 { @waiting.pop_front() }
   @place = :on(position)
   @entries[position]
+}
+
+fn Source.later_lap(self, skipped: Int) -> List<Size> {
+  @order.later_lap(skipped, @waiting.last() else @place.position(), @ids())
 }
 
 // Begins a lap from where playback is. A shuffled one has every other entry, and a listed one has
