@@ -18,13 +18,15 @@ pub type Origin = entry.Origin
 pub type Repeat = off | all | one
 
 // Why a call failed. A call that fails changes nothing.
-pub type Refusal = no_such_row(Int) | no_such_position(Int)
+pub type Refusal = no_such_row(Int) | no_such_position(Int) | in_later_lap(Int) | behind_source
 
 Refusal is Shown {
   fn text(self) -> Text {
     match self {
       :no_such_row(row) => "the upcoming list has no row {row}"
       :no_such_position(position) => "the source has no position {position}"
+      :in_later_lap(row) => "row {row} can't be changed until its lap begins"
+      :behind_source => "a hand-queued item can't go behind an entry of the source"
     }
   }
 }
@@ -57,6 +59,10 @@ pub fn PlayQueue.upcoming(self, count: Size) -> List<Entry<Item>> {
   by_hand = List.filled_by(min(count, @queued.size), row => @queued[row])
   by_hand + @source.upcoming(count - by_hand.size, @repeat is :all)
 }
+
+// Returns how many upcoming rows there are before the next lap. Only these can be dragged or
+// removed.
+pub fn PlayQueue.remaining(self) -> Size { @queued.size + @source.waiting.size }
 
 // Returns the source in its own order, whether or not shuffle is on.
 pub fn PlayQueue.source_entries(self) -> [Entry<Item>] { @source.entries }
@@ -113,6 +119,29 @@ pub fn PlayQueue.add_to_queue(edit self, take item: Item) {
   @queued.push_back(@maker.make(:queued, item))
 }
 
+// Moves a row of the upcoming list so that it becomes row `to`, and leaves the source as it is. A
+// source entry that's dragged ahead of a hand-queued item leaves its lap, and is queued by hand.
+pub fn PlayQueue.drag(edit self, from: Int, to: Int) fails Refusal {
+  @check_editable(from)
+  @check_editable(to)
+  by_hand = @queued.size
+  match (from < by_hand, to < by_hand) {
+    (true, false) => fail :behind_source
+    (false, false) => @source.move_row(from - by_hand, to - by_hand)
+    (true, true) => {
+      dragged = @queued.remove(from)
+      @queued.insert(to, dragged)
+    }
+    (false, true) => @queued.insert(to, @maker.make(:queued, @source.remove_row(from - by_hand)))
+  }
+}
+
+// Removes a row of the upcoming list. A source entry stays in the source, and only misses this lap.
+pub fn PlayQueue.remove(edit self, row: Int) fails Refusal {
+  @check_editable(row)
+  if row < @queued.size { @queued.remove(row) } else { @source.remove_row(row - @queued.size) }
+}
+
 pub fn PlayQueue.set_repeat(edit self, repeat: Repeat) { @repeat = repeat }
 
 // Begins a shuffled lap, in which the latest source entry to play has had its turn. If shuffle is
@@ -144,6 +173,11 @@ fn PlayQueue.play_row(edit self, row: Int) {
   }
 
   @played.push(chosen)
+}
+
+fn PlayQueue.check_editable(self, row: Int) fails Refusal {
+  if not @has_row(row) { fail :no_such_row(row) }
+  if row >= @remaining() { fail :in_later_lap(row) }
 }
 
 fn PlayQueue.check_position(self, position: Int) fails Refusal {

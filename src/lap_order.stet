@@ -4,7 +4,8 @@
 import random
 import ./entry { Id }
 
-pub type Order = listed | shuffled(seed: u64)
+// A rearranged lap began in the list's order, and then had a row dragged or removed.
+pub type Order = listed | rearranged | shuffled(seed: u64)
 
 // Mixes a caller's random number, so that numbers that are close together don't share their laps.
 pub fn shuffle_from(number: i128) -> Order {
@@ -15,7 +16,7 @@ pub fn shuffle_from(number: i128) -> Order {
 // Returns the order of the lap that comes next, once `skipped` laps have been passed over.
 pub fn Order.next(self, skipped: Int = 0) -> Order {
   match self {
-    :listed => :listed
+    :listed | :rearranged => :listed
     :shuffled(seed) => :shuffled(seed +% u64.wrap(skipped) +% 1)
   }
 }

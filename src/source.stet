@@ -85,6 +85,27 @@ pub fn Source.play_position(edit self, position: Size) -> Entry<Item> {
   @entries[position]
 }
 
+pub fn Source.move_row(edit self, from: Size, to: Size) {
+  require from < @waiting.size, to < @waiting.size
+
+  if from == to { return }
+  position = @take_row(from)
+  @waiting.insert(to, position)
+}
+
+// Takes an entry out of this lap, and returns its item.
+pub fn Source.remove_row(edit self, row: Size) -> ignorable Item {
+  require row < @waiting.size
+
+  position = @take_row(row)
+  @entries[position].item
+}
+
+fn Source.take_row(edit self, row: Size) -> Size {
+  if @order is :listed { @order = :rearranged }
+  @waiting.remove(row)
+}
+
 fn Source.play_waiting(edit self, row: Size) -> Entry<Item> {
   position = @waiting[row]
   for _ in 0..row + 1 { @waiting.pop_front() }
