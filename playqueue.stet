@@ -155,6 +155,36 @@ pub fn PlayQueue.unshuffle(edit self) {
   if @is_shuffled() { @source.restart(:listed) }
 }
 
+// Adds items to the source, so that the first is at `position`. They join a shuffled lap at random
+// rows. This and the other edits take time in proportion to the source's size.
+pub fn PlayQueue.insert_source(edit self, position: Int, items: [Item]) fails Refusal {
+  entries = @source.entries
+  if not 0 <= position <= entries.size { fail :no_such_position(position) }
+  added = items.map(item => @maker.make(:source, item))
+  @source.absorb(entries[..position] + added + entries[position..])
+}
+
+// Removes an entry from the source. If it's current or in the history, it stays there.
+pub fn PlayQueue.remove_source(edit self, position: Int) fails Refusal {
+  @check_position(position)
+  @source.absorb(@source.entries[..position] + @source.entries[position + 1..])
+}
+
+// Moves an entry of the source so that its position is `to`.
+pub fn PlayQueue.move_source(edit self, from: Int, to: Int) fails Refusal {
+  @check_position(from)
+  @check_position(to)
+  var entries = @source.entries
+  moved = entries.remove(from)
+  entries.insert(to, moved)
+  @source.absorb(entries)
+}
+
+// Switches to another list, which plays from its start after the hand-queued items.
+pub fn PlayQueue.switch_source(edit self, items: [Item]) {
+  @source.absorb(items.map(item => @maker.make(:source, item)))
+}
+
 // Forgets all but the last `count` entries of the history, which otherwise grows with every play.
 pub fn PlayQueue.trim_history(edit self, count: Size) {
   @played.remove_range(0, max(@history().size - count, 0))

@@ -1,8 +1,9 @@
 // The source list, and how far playback has got through it. A lap is one pass through the list. A
 // position counts entries in the list's own order, and a row counts them in the order they'll play.
 
-part rewind
+part edits, rewind
 
+import random
 import ./entry { Entry, Id }
 import ./lap_order { Order, positions }
 

@@ -1,0 +1,115 @@
+import ./letters { current, picture, playing, press_next, sorted, spelled }
+
+test "an entry that's inserted ahead plays in this lap, and one that's behind waits for the next" {
+  var queue = playing("abc", 2)
+  queue.set_repeat(:all)
+  queue.insert_source(2, ['x', 'y'])
+  queue.insert_source(1, ['z'])
+  expect picture(queue) == "a[b]xycazbxy"
+}
+
+test "a removed entry plays on, and its successor comes next" {
+  var queue = playing("abcd", 2)
+  queue.remove_source(1)
+  expect picture(queue) == "a[b]cd"
+  queue.remove_source(1)
+  queue.insert_source(1, ['x'])
+  expect picture(queue) == "a[b]xd"
+}
+
+test "the place of a removed entry doesn't follow a neighbor that's moved" {
+  (from, to, expected) = each((1, 4, "ab[c]defb"), (2, 4, "ab[c]efd"), (2, 0, "ab[c]ef"))
+  var queue = playing("abcdef", 3)
+  queue.remove_source(2)
+  queue.move_source(from, to)
+  expect picture(queue) == expected
+}
+
+test "playback follows the current entry when it's moved" {
+  var queue = playing("abcd", 3)
+  queue.move_source(2, 0)
+  expect picture(queue) == "ab[c]abd"
+}
+
+test "Previous reaches a removed entry, but doesn't put it back in the lap" {
+  var queue = playing("abcd", 3)
+  queue.remove_source(1)
+  queue.previous()
+  expect picture(queue) == "a[b]cd"
+  queue.previous()
+  expect picture(queue) == "[a]cd"
+}
+
+test "a source can be emptied and filled again" {
+  var queue = playing("a")
+  queue.set_repeat(:all)
+  if each(false, true) { queue.shuffle(1) }
+  queue.remove_source(0)
+  expect not queue.next()
+  queue.insert_source(0, ['x'])
+  expect picture(queue, 3) == "[a]xxx"
+}
+
+test "a dragged lap keeps its order through edits" {
+  var queue = playing("abcde")
+  queue.drag(3, 0)
+  queue.insert_source(5, ['x'])
+  queue.insert_source(0, ['y'])
+  queue.move_source(2, 4)
+  expect picture(queue) == "[a]ebcdx"
+}
+
+test "edits don't reshuffle a lap" (seed: u64) {
+  var queue = playing("abcdefg")
+  queue.shuffle(seed)
+  press_next(edit queue, 2)
+  listed = spelled(queue.upcoming(9))
+  queue.remove_source(3)
+  queue.move_source(0, 4)
+  queue.insert_source(0, ['x', 'x'])
+  heard = press_next(edit queue, 9)
+  expect heard.count("x") == 2
+  expect heard.replace("x", "") == listed.replace("d", "")
+}
+
+test "a new entry is as likely at one row of a shuffled lap as at another" {
+  var counts = [0; 4]
+  for seed in 0..2000 {
+    var queue = playing("abcdefghij", 0)
+    queue.shuffle(seed)
+    press_next(edit queue, 7)
+    queue.insert_source(0, ['x'])
+    counts[spelled(queue.upcoming(9)).find_or_end('x')] += 1
+  }
+
+  // Each should be 500, with a standard deviation of 19.
+  expect counts.all(count => 424 <= count <= 576)
+}
+
+test "going back into the last lap doesn't lose an entry that was added since" {
+  var queue = playing("abc", 0)
+  queue.set_repeat(:all)
+  if each(false, true) { queue.shuffle(1) }
+  press_next(edit queue, 4)
+  queue.insert_source(3, ['x'])
+  queue.previous()
+  queue.set_repeat(:off)
+  expect press_next(edit queue, 9) == "x"
+}
+
+test "switching lists keeps the history, the current item and the hand-queued ones" {
+  var queue = playing("abc", 2)
+  queue.add_to_queue('X')
+  queue.switch_source(['d', 'b', 'e'])
+  expect picture(queue) == "a[b]Xdbe"
+  queue.previous()
+  expect picture(queue) == "[a]Xdbe"
+}
+
+test "switching lists under shuffle plays all of the new one" (seed: u64) {
+  var queue = playing("abc")
+  queue.shuffle(seed)
+  queue.switch_source(['a', 'x', 'y'])
+  expect current(queue) == "a"
+  expect sorted(press_next(edit queue, 9)) == "axy"
+}
