@@ -8,6 +8,7 @@ pub module
 
 import ./src/entry { EntryMaker }
 import ./src/lap_order
+import ./src/matching
 import ./src/source { Source }
 
 pub type Entry<Item: Owned + Copy> = entry.Entry<Item>
@@ -177,6 +178,19 @@ pub fn PlayQueue.move_source(edit self, from: Int, to: Int) fails Refusal {
   var entries = @source.entries
   moved = entries.remove(from)
   entries.insert(to, moved)
+  @source.absorb(entries)
+}
+
+// Takes a new version of the same list, and works out what was added, removed and moved.
+pub fn PlayQueue.update_source<Item: Key + Owned + Copy>(edit self, items: [Item]) {
+  var entries = List<Entry<Item>>()
+  for position, was in matching.old_indexes(@source.entries.map(each => each.item), items) {
+    entries.push(match was {
+      some(old_position) => @source.entries[old_position]
+      none => @maker.make(:source, items[position])
+    })
+  }
+
   @source.absorb(entries)
 }
 

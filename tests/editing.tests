@@ -113,3 +113,28 @@ test "switching lists under shuffle plays all of the new one" (seed: u64) {
   expect current(queue) == "a"
   expect sorted(press_next(edit queue, 9)) == "axy"
 }
+
+test "a new version of the list keeps the place, even among duplicates" {
+  (version, expected) = each(
+    ("abacad", "ab[a]cad"),
+    ("bacad", "ab[a]cad"),
+    ("abcad", "ab[a]cad"),
+    ("axabacd", "ab[a]cd"),
+    ("dabaxca", "ab[a]xca"),
+    ("", "ab[a]"),
+  )
+
+  var queue = playing("abacad", 3)
+  queue.update_source(version.char_list())
+  expect spelled(queue.source_entries()) == version
+  expect picture(queue) == expected
+}
+
+test "sorting the list another way changes no shuffled lap" (seed: u64) {
+  var queue = playing("abcdef", 2)
+  queue.set_repeat(:all)
+  queue.shuffle(seed)
+  listed = queue.upcoming(20)
+  queue.update_source("fedcba".char_list())
+  expect queue.upcoming(20) == listed
+}
