@@ -138,3 +138,13 @@ test "sorting the list another way changes no shuffled lap" (seed: u64) {
   queue.update_source("fedcba".char_list())
   expect queue.upcoming(20) == listed
 }
+
+test "an edit at a position that isn't there is refused" {
+  var queue = playing("abc")
+  expect queue.insert_source(4, ['x']) fails :no_such_position(4)
+  expect queue.insert_source(-1, ['x']) fails :no_such_position(-1)
+  expect queue.remove_source(3) fails :no_such_position(3)
+  expect queue.move_source(0, 3) fails :no_such_position(3)
+  expect queue.move_source(-1, 0) fails :no_such_position(-1)
+  expect picture(queue) == "[a]bc"
+}

@@ -1,0 +1,264 @@
+// Random listening sessions that mix every action, checked after each against plain lists.
+import playqueue { Entry, Repeat }
+import random
+import ./letters { Letters, playing }
+
+type Action =
+  | next
+  | finish
+  | previous
+  | skip_to
+  | play_source
+  | play_next
+  | add_to_queue
+  | drag
+  | remove
+  | set_repeat
+  | shuffle
+  | unshuffle
+  | edit_source
+  | trim_history
+
+type Edit = insert | remove | move | update | switch
+
+// What the listener knows, without looking inside the queue.
+type Listener {
+  played: List<Entry<Char>> = [],
+  trimmed: List<Entry<Char>> = [],
+  queued: List<Char> = [],
+  is_shuffled: Bool = false,
+  // Whether a source row has been dragged or removed since the listener last began a lap.
+  has_rearranged: Bool = false,
+  // The ids that have had their turn in this shuffled lap.
+  had_turn: Set<Int> = Set(),
+  undos: List<Undo> = [],
+}
+
+type Undo = give_back(List<Int>) | reopen(Set<Int>)
+
+test "every rule holds throughout a session" (seed: u64) {
+  var rng = random.new(seed), listener = Listener {}
+  var queue = playing(each("", "ab", "aabcde"), 0)
+  for _ in 0..150 {
+    // Next and Previous are favored, so that sessions cross the ends of laps in both directions.
+    actions: List<Action> = copy Action.all[..] + [:next, :next, :next, :previous, :previous]
+    listener.act(edit queue, actions[rng.below(actions.size)], edit rng)
+    listener.check(queue)
+    check_upcoming_plays(queue)
+  }
+}
+
+fn Listener.act(edit self, edit queue: Letters, action: Action, edit rng: random.Rng) {
+  rows = queue.upcoming(queue.remaining() + 9)
+  row = rng.below(queue.remaining() + 1)
+  letter = random_letter(edit rng)
+  match action {
+    :next => {
+      if not rows.is_empty() { @hear(queue, rows[..1]) }
+      expect queue.next() == not rows.is_empty()
+    }
+    :finish => {
+      replays = queue.repeat is :one and not @played.is_empty()
+      if not replays and not rows.is_empty() { @hear(queue, rows[..1]) }
+      expect queue.finish() == (replays or not rows.is_empty())
+    }
+    :previous => {
+      expect queue.previous() == (@played.size > 1)
+      if @played.size > 1 { @go_back() }
+    }
+    :skip_to => if not rows.is_empty() {
+      target = rng.below(rows.size)
+      @hear(queue, rows[..target + 1])
+      queue.skip_to(target)
+    }
+    :play_source => if not queue.source_entries().is_empty() {
+      position = rng.below(queue.source_entries().size)
+      @played.push(queue.source_entries()[position])
+      @begin_lap()
+      queue.play_source(position)
+    }
+    :play_next => {
+      @queued.insert(0, letter)
+      queue.play_next(letter)
+    }
+    :add_to_queue => {
+      @queued.push(letter)
+      queue.add_to_queue(letter)
+    }
+    :drag => if row < queue.remaining() { @drag(edit queue, row, rng.below(queue.remaining())) }
+    :remove => if row < queue.remaining() {
+      if row < @queued.size { @queued.remove(row) } else { @give_up(rows[row]) }
+      queue.remove(row)
+      expect queue.upcoming(queue.remaining()) == rows[..row] + rows[row + 1..queue.remaining() + 1]
+    }
+    :set_repeat => queue.set_repeat([Repeat.off, Repeat.all, Repeat.one][rng.below(3)])
+    :shuffle => {
+      @begin_lap()
+      @is_shuffled = true
+      queue.shuffle(rng.next())
+    }
+    :unshuffle => {
+      if @is_shuffled { @begin_lap() }
+      @is_shuffled = false
+      queue.unshuffle()
+    }
+    :edit_source => {
+      before = lap_ids(queue)
+      edit_source(edit queue, edit rng)
+      if @is_shuffled {
+        expect lap_ids(queue).filter(id => before.has(id))
+          == before.filter(id => source_ids(queue).has(id))
+      }
+    }
+    :trim_history => {
+      count = rng.below(12)
+      while @played.size > count + 1 { @trimmed.push(@played.remove(0)) }
+      queue.trim_history(count)
+    }
+  }
+}
+
+// Notes that the last of these upcoming rows is about to play.
+fn Listener.hear(edit self, queue: Letters, rows: [Entry<Char>]) {
+  @played.push(rows[rows.size - 1])
+  if rows.size <= @queued.size {
+    @queued.remove(rows.size - 1)
+  } else if @is_shuffled {
+    turns = rows[@queued.size..].map(entry => entry.id)
+    left = source_ids(queue).count(id => not @had_turn.has(id))
+    @undos.push(if turns.size > left { :reopen(@had_turn) } else { :give_back(turns) })
+    for id in turns {
+      if source_ids(queue).all(other => @had_turn.has(other)) { @had_turn = Set() }
+      expect not @had_turn.has(id)
+      @had_turn.add(id)
+    }
+  }
+}
+
+fn Listener.go_back(edit self) {
+  left = @played.remove(@played.size - 1)
+  if left.origin is :queued { return @queued.insert(0, left.item) }
+  match @undos.pop() {
+    some(:give_back(turns)) => @had_turn.retain(id => not turns.has(id))
+    some(:reopen(had_turn)) => @had_turn = had_turn
+    none => {
+      @had_turn.retain(id => id != left.id)
+      if @latest_source_id() is some(id) { @had_turn.add(id) }
+    }
+  }
+}
+
+fn Listener.drag(edit self, edit queue: Letters, from: Int, to: Int) {
+  if from < @queued.size <= to {
+    expect queue.drag(from, to) fails :behind_source
+    return
+  }
+
+  var rows = queue.upcoming(queue.remaining())
+  dragged = rows.remove(from)
+  rows.insert(to, dragged)
+  if from < @queued.size {
+    @queued = items(rows[..@queued.size])
+  } else if to < @queued.size {
+    @queued.insert(to, dragged.item)
+    @give_up(dragged)
+  } else if from != to {
+    @has_rearranged = true
+  }
+
+  queue.drag(from, to)
+  expect items(queue.upcoming(queue.remaining())) == items(rows)
+}
+
+fn Listener.give_up(edit self, entry: Entry<Char>) {
+  @had_turn.add(entry.id)
+  @has_rearranged = true
+}
+
+fn Listener.begin_lap(edit self) {
+  @had_turn = Set()
+  if @latest_source_id() is some(id) { @had_turn.add(id) }
+  @undos.clear()
+  @has_rearranged = false
+}
+
+fn Listener.latest_source_id(self) -> Int? {
+  (@trimmed + @played).last_where(entry => entry.origin is :source)?.id
+}
+
+fn Listener.check(self, queue: Letters) {
+  expect queue.current() == @played.last()
+  expect queue.history() == @played[..max(@played.size - 1, 0)]
+  expect queue.is_shuffled() == @is_shuffled
+
+  rows = queue.upcoming(queue.remaining() + 9)
+  expect items(rows[..@queued.size]) == @queued
+  expect rows[..@queued.size].all(entry => entry.origin is :queued)
+  expect rows[@queued.size..].all(entry => queue.source_entries().has(entry))
+
+  ids = source_ids(queue)
+  expect are_distinct(ids + rows[..@queued.size].map(entry => entry.id))
+  expect are_distinct(lap_ids(queue))
+  if @is_shuffled {
+    expect lap_ids(queue).sorted() == ids.filter(id => not @had_turn.has(id)).sorted()
+  } else if not @has_rearranged and @latest_source_id() is some(id) and ids.find(id) is some(at) {
+    expect lap_ids(queue) == ids[at + 1..]
+  }
+}
+
+// On a copy, presses Next through several laps, and then Previous all the way back.
+fn check_upcoming_plays(queue: Letters) {
+  count = queue.remaining() + 2 * queue.source_entries().size + 1
+  rows = queue.upcoming(count)
+  var trial = copy queue
+  for entry in rows { expect trial.next() and trial.current() == entry }
+  if rows.size < count { expect not trial.next() }
+  if queue.current() is none { return }
+  for _ in rows { expect trial.previous() }
+  expect trial.current() == queue.current() and trial.upcoming(count) == rows
+}
+
+fn edit_source(edit queue: Letters, edit rng: random.Rng) {
+  var expected = items(queue.source_entries())
+  position = rng.below(expected.size + 1)
+  letters = List.filled_by(rng.below(7), _ => random_letter(edit rng))
+  match Edit.all[rng.below(Edit.all.size)] {
+    :insert => {
+      expected.replace_range(position, position, copy letters.first_items(2))
+      queue.insert_source(position, letters.first_items(2))
+    }
+    :remove => if position < expected.size {
+      expected.remove(position)
+      queue.remove_source(position)
+    }
+    :move => if position < expected.size {
+      to = rng.below(expected.size)
+      moved = expected.remove(position)
+      expected.insert(to, moved)
+      queue.move_source(position, to)
+    }
+    :update => {
+      expected = letters
+      queue.update_source(letters)
+    }
+    :switch => {
+      expected = letters
+      queue.switch_source(letters)
+    }
+  }
+
+  expect items(queue.source_entries()) == expected
+}
+
+fn random_letter(edit rng: random.Rng) -> Char { "abcde".char_list()[rng.below(5)] }
+
+fn items(entries: [Entry<Char>]) -> List<Char> { entries.map(entry => entry.item) }
+
+fn source_ids(queue: Letters) -> List<Int> { queue.source_entries().map(entry => entry.id) }
+
+// Returns the source entries that this lap has yet to play.
+fn lap_ids(queue: Letters) -> List<Int> {
+  queue.upcoming(queue.remaining()).filter(entry => entry.origin is :source).map(entry => entry.id)
+}
+
+fn are_distinct(ids: [Int]) -> Bool { Set.of(ids).size == ids.size }
