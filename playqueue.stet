@@ -42,6 +42,22 @@ pub type PlayQueue<Item: Owned + Copy> {
   maker: EntryMaker,
   pub readonly repeat: Repeat = :off,
 }
+  // Nothing else changes the history or the current entry: not shuffle, repeat, a drag or an edit.
+  claim every pub method except [next, finish, previous, skip_to, play_source, trim_history] {
+    identical(@history(), (old self).history()) and identical(@current(), (old self).current())
+  }
+
+  // Nothing else changes the hand-queued items or their order.
+  claim every pub method except [
+    next,
+    finish,
+    previous,
+    skip_to,
+    play_next,
+    add_to_queue,
+    drag,
+    remove,
+  ] { identical(@queued, old @queued) }
 
 // Nothing is current until the first call of `next`.
 pub fn PlayQueue.new(items: [Item]) -> PlayQueue<Item> {
@@ -57,6 +73,9 @@ pub fn PlayQueue.current(self) -> Entry<Item>? { @played.last() }
 
 // Returns what the next `count` calls of `next` would play. It's shorter if they'd reach the end.
 pub fn PlayQueue.upcoming(self, count: Size) -> List<Entry<Item>> {
+  claim result.size >= min(count, @queued.size)
+  claim every row in 0..min(count, @queued.size) { identical(result[row], @queued.items()[row]) }
+
   by_hand = List.filled_by(min(count, @queued.size), row => @queued[row])
   by_hand + @source.upcoming(count - by_hand.size, @repeat is :all)
 }
@@ -72,6 +91,8 @@ pub fn PlayQueue.is_shuffled(self) -> Bool { @source.order is :shuffled(_) }
 
 // Plays the first upcoming entry. If there isn't one, it returns false and changes nothing.
 pub fn PlayQueue.next(edit self) -> ignorable Bool {
+  claim if result { @has_played_row(old self, 0) } else { identical(self, old self) }
+
   if not @has_row(0) { return false }
   @play_row(0)
   true
@@ -80,6 +101,8 @@ pub fn PlayQueue.next(edit self) -> ignorable Bool {
 // Call this when the current item ends by itself. It returns true if the player should now start
 // `current()`, and false if it should stop.
 pub fn PlayQueue.finish(edit self) -> Bool {
+  claim identical(self, old self) or @has_played_row(old self, 0)
+
   if @repeat is :one and not @played.is_empty() { return true }
   @next()
 }
@@ -87,6 +110,17 @@ pub fn PlayQueue.finish(edit self) -> Bool {
 // Goes back to the last entry of the history, and returns the current one to the hand-queued items
 // or to its lap. If the history is empty, it returns false and changes nothing.
 pub fn PlayQueue.previous(edit self) -> ignorable Bool {
+  claim result == ((old self).history().size > 0)
+  claim if result { identical(@played, (old self).history()) } else { identical(self, old self) }
+  claim identical(
+    @queued.items(),
+    if result and (old self).current() is some(was) and was.origin is :queued {
+      [was] + old @queued.items()
+    } else {
+      old @queued.items()
+    },
+  )
+
   if @played.size < 2 { return false }
   left = @played.remove(@played.size - 1)
   match left.origin {
@@ -100,23 +134,38 @@ pub fn PlayQueue.previous(edit self) -> ignorable Bool {
 // Plays a row of the upcoming list. The source entries before it lose their turn, and don't enter
 // the history. The hand-queued items before it stay queued.
 pub fn PlayQueue.skip_to(edit self, row: Int) fails Refusal {
+  claim if succeeds { @has_played_row(old self, row) } else { identical(self, old self) }
+
   if not @has_row(row) { fail :no_such_row(row) }
   @play_row(row)
 }
 
 // Plays an entry of the source, and begins a lap from it.
 pub fn PlayQueue.play_source(edit self, position: Int) fails Refusal {
+  claim if succeeds {
+    identical(@played, old @played + [@source_entries()[position]])
+  } else {
+    identical(self, old self)
+  }
+
   @check_position(position)
   @played.push(@source.play_position(position))
 }
 
 // Queues an item ahead of everything that's upcoming.
 pub fn PlayQueue.play_next(edit self, take item: Item) {
+  claim @queued.size > 0 and identical(@queued.items()[0].item, old item)
+  claim identical(@queued.items()[1..], old @queued.items())
+
   @queued.push_front(@maker.make(:queued, item))
 }
 
 // Queues an item behind the other hand-queued items, and ahead of the source.
 pub fn PlayQueue.add_to_queue(edit self, take item: Item) {
+  claim @queued.items().last() is some(added)
+    and identical(added.item, old item)
+    and identical(@queued.items(), old @queued.items() + [added])
+
   @queued.push_back(@maker.make(:queued, item))
 }
 
@@ -226,4 +275,14 @@ fn PlayQueue.check_editable(self, row: Int) fails Refusal {
 
 fn PlayQueue.check_position(self, position: Int) fails Refusal {
   if not 0 <= position < @source.entries.size { fail :no_such_position(position) }
+}
+
+// Whether one more entry has played than in `before`, and no hand-queued item has gone but the one
+// at this row.
+spec fn PlayQueue.has_played_row(self, before: PlayQueue<Item>, row: Int) -> Bool {
+  queued = before.queued.items()
+  row >= 0
+    and @played.size == before.played.size + 1
+    and identical(@history(), before.played)
+    and identical(@queued.items(), if row < queued.size { queued.without(row) } else { queued })
 }

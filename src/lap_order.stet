@@ -24,6 +24,8 @@ pub fn Order.next(self, skipped: Int = 0) -> Order {
 // Returns each position in `ids` once. In a shuffle, an entry's rank depends only on the seed and
 // its own id, so adding, removing or moving one entry doesn't reorder the others.
 pub fn Order.lap(self, ids: [Id]) -> List<Size> {
+  claim is_whole_lap(result, ids.size)
+
   var lap = positions(0, ids.size)
   if self is :shuffled(seed) {
     ranks = ids.map(id => rank(id, seed))
@@ -36,6 +38,8 @@ pub fn Order.lap(self, ids: [Id]) -> List<Size> {
 // Returns the lap that comes `skipped` laps after the next, if this one ends on position `last`. It
 // doesn't work out the laps in between.
 pub fn Order.later_lap(self, skipped: Int, last: Size?, ids: [Id]) -> List<Size> {
+  claim is_whole_lap(result, ids.size)
+
   // Two entries can only take turns.
   if skipped == 0 or ids.size <= 2 { return @next().lap_after(last, ids) }
 
@@ -45,6 +49,8 @@ pub fn Order.later_lap(self, skipped: Int, last: Size?, ids: [Id]) -> List<Size>
 
 // Returns the lap to play straight after the entry at position `last`.
 fn Order.lap_after(self, last: Size?, ids: [Id]) -> List<Size> {
+  claim is_whole_lap(result, ids.size)
+
   var lap = @lap(ids)
 
   // A shuffle that played the same entry twice running would sound broken.
@@ -59,4 +65,16 @@ pub fn positions(from: Size, to: Size) -> List<Size> {
 fn rank(id: Id, seed: u64) -> Int {
   var rng = random.stream(seed, id)
   Int(rng.next() >> 1)
+}
+
+// Whether a lap has each position of a list of this size exactly once.
+pub spec fn is_whole_lap(lap: [Size], size: Int) -> Bool {
+  lap.size == size
+    and has_no_repeats(lap, size)
+    and every position: Size { position >= size or lap.has(position) }
+}
+
+// Whether these are all different positions in a list of this size.
+pub spec fn has_no_repeats(rows: [Size], size: Int) -> Bool {
+  rows.all_distinct(position => position) and every position in rows { position < size }
 }
