@@ -73,6 +73,9 @@ pub fn PlayQueue.current(self) -> Entry<Item>? { @played.last() }
 
 // Returns what the next `count` calls of `next` would play. It's shorter if they'd reach the end.
 pub fn PlayQueue.upcoming(self, count: Size) -> List<Entry<Item>> {
+  claim result.size <= count
+  claim every row in 0..count { identical(result.get(row), @entry_at(row)) }
+
   claim result.size >= min(count, @queued.size)
   claim every row in 0..min(count, @queued.size) { identical(result[row], @queued.items()[row]) }
 
@@ -91,6 +94,8 @@ pub fn PlayQueue.is_shuffled(self) -> Bool { @source.order is :shuffled(_) }
 
 // Plays the first upcoming entry. If there isn't one, it returns false and changes nothing.
 pub fn PlayQueue.next(edit self) -> ignorable Bool {
+  claim result == ((old self).entry_at(0) is not none)
+  claim every row: Size { identical(@entry_at(row), (old self).entry_at(row + 1)) }
   claim if result { @has_played_row(old self, 0) } else { identical(self, old self) }
 
   if not @has_row(0) { return false }
@@ -134,6 +139,7 @@ pub fn PlayQueue.previous(edit self) -> ignorable Bool {
 // Plays a row of the upcoming list. The source entries before it lose their turn, and don't enter
 // the history. The hand-queued items before it stay queued.
 pub fn PlayQueue.skip_to(edit self, row: Int) fails Refusal {
+  claim fails == ((old self).entry_at(row) is none)
   claim if succeeds { @has_played_row(old self, row) } else { identical(self, old self) }
 
   if not @has_row(row) { fail :no_such_row(row) }
@@ -277,12 +283,21 @@ fn PlayQueue.check_position(self, position: Int) fails Refusal {
   if not 0 <= position < @source.entries.size { fail :no_such_position(position) }
 }
 
-// Whether one more entry has played than in `before`, and no hand-queued item has gone but the one
-// at this row.
+// Returns the entry at a row of the upcoming list, which may be endless.
+pub spec fn PlayQueue.entry_at(self, row: Int) -> Entry<Item>? {
+  if row < @queued.size { return @queued.items().get(row) }
+  is_endless = @repeat is :all and @source.entries.size > 0
+  if row >= @queued.size + @source.waiting.size and not is_endless { return none }
+  @source.entries.get(@source.position_at(row - @queued.size))
+}
+
+// Whether this row of `before` is now current, what was current has joined the history, and no
+// other hand-queued item has gone.
 spec fn PlayQueue.has_played_row(self, before: PlayQueue<Item>, row: Int) -> Bool {
   queued = before.queued.items()
   row >= 0
     and @played.size == before.played.size + 1
     and identical(@history(), before.played)
+    and identical(@current(), before.entry_at(row))
     and identical(@queued.items(), if row < queued.size { queued.without(row) } else { queued })
 }

@@ -78,3 +78,11 @@ pub spec fn is_whole_lap(lap: [Size], size: Int) -> Bool {
 pub spec fn has_no_repeats(rows: [Size], size: Int) -> Bool {
   rows.all_distinct(position => position) and every position in rows { position < size }
 }
+
+// Once the next lap has begun, the laps after it are the ones that were foreseen.
+pub proof fn later_laps_stand(order: Order, skipped: Int, last: Size?, ids: [Id]) {
+  require ids.size > 0, 0 <= skipped < Int.max_value()
+
+  claim order.next().later_lap(skipped, order.later_lap(0, last, ids).last(), ids)
+    == order.later_lap(skipped + 1, last, ids)
+}

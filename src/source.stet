@@ -43,10 +43,16 @@ pub fn Source.new(take entries: List<Entry<Item>>) -> Source<Item> {
 
 // Returns the next `count` entries to play, or all of them if there are fewer.
 pub fn Source.upcoming(self, count: Size, repeats: Bool) -> List<Entry<Item>> {
+  claim result.size == if @is_endless(repeats) { count } else { min(count, @waiting.size) }
+  claim every row, each in result { identical(each, @entries[@position_at(row)]) }
+
   var rows = List.filled_by(min(count, @waiting.size), row => @waiting[row])
   var laps = 0
   while rows.size < count and @has_row(rows.size, repeats) {
     decreases count - rows.size
+    invariant laps >= 0 and rows.size == min(count, @waiting.size + laps * @entries.size)
+    invariant laps == 0 or @is_endless(repeats)
+    invariant every row, position in rows { position == @position_at(row) }
 
     rows.extend(@later_lap(laps).first_items(count - rows.size))
     laps += 1
@@ -56,12 +62,21 @@ pub fn Source.upcoming(self, count: Size, repeats: Bool) -> List<Entry<Item>> {
 }
 
 pub fn Source.has_row(self, row: Int, repeats: Bool) -> Bool {
-  row >= 0 and (row < @waiting.size or (repeats and not @entries.is_empty()))
+  row >= 0 and (row < @waiting.size or @is_endless(repeats))
 }
+
+fn Source.is_endless(self, repeats: Bool) -> Bool { repeats and not @entries.is_empty() }
 
 // Plays an upcoming row, which may be in a later lap, and passes over those before it.
 pub fn Source.play_row(edit self, row: Int) -> Entry<Item> {
   require @has_row(row, repeats: true)
+
+  claim identical(@entries, old @entries)
+  claim identical(result, @entries[(old self).position_at(row)])
+  claim if row < old @waiting.size { @waiting.size == old @waiting.size - row - 1 }
+  claim if row == 0 {
+    every later: Size { @position_at(later) == (old self).position_at(later + 1) }
+  }
 
   beyond = row - @waiting.size
   if beyond < 0 {
@@ -70,9 +85,7 @@ pub fn Source.play_row(edit self, row: Int) -> Entry<Item> {
   }
 
   @record_step(taken: @waiting.size, ends_lap: true)
-  skipped = beyond / @entries.size
-  @waiting = Deque.of(@later_lap(skipped))
-  @order = @order.next(skipped)
+  @begin_later_lap(beyond / @entries.size)
   @play_waiting(beyond % @entries.size)
 }
 
@@ -108,10 +121,56 @@ fn Source.take_row(edit self, row: Size) -> Size {
 }
 
 fn Source.play_waiting(edit self, row: Size) -> Entry<Item> {
+  claim identical(@entries, old @entries) and @waiting.size == old @waiting.size - row - 1
+  claim identical(result, @entries[(old self).position_at(row)])
+  claim every later: Size {
+    @position_at(later) == (old self).position_at(later + row + 1)
+  }
+
   position = @waiting[row]
-  for _ in 0..row + 1 { @waiting.pop_front() }
+  for passed in 0..row + 1 {
+    invariant identical(@waiting.items(), (old @waiting.items())[passed..])
+
+    @waiting.pop_front()
+  }
+
   @place = :on(position)
   @entries[position]
+}
+
+fn Source.begin_later_lap(edit self, skipped: Int) {
+  require not @entries.is_empty()
+
+  claim identical(@entries, old @entries)
+  claim identical(@waiting.items(), (old self).later_lap(skipped))
+  claim if skipped == 0 and old @waiting.is_empty() {
+    every row: Int { row < 0 or @position_at(row) == (old self).position_at(row) }
+  }
+
+  @waiting = Deque.of(@later_lap(skipped))
+  @order = @order.next(skipped)
+  prove every row: Int {
+    if row >= 0 and skipped == 0 and old @waiting.is_empty() {
+      @position_at(row) == (old self).position_at(row)
+    }
+  } by {
+    if row >= 0 and skipped == 0 and old @waiting.is_empty() { rows_stand(old self, self, row) }
+  }
+}
+
+// Beginning the next lap changes no upcoming row.
+proof fn rows_stand<Item: Owned + Copy>(before: Source<Item>, after: Source<Item>, row: Int) {
+  require 0 <= row <= Int.max_value(), before.entries.size > 0, before.waiting.is_empty()
+  require identical(after.entries, before.entries), after.order == before.order.next()
+  require identical(after.waiting.items(), before.later_lap(0))
+
+  claim after.position_at(row) == before.position_at(row)
+
+  size = before.entries.size
+  if row >= size {
+    prove (row - size) / size == row / size - 1 and (row - size) % size == row % size
+    lap_order.later_laps_stand(before.order, row / size - 1, before.place.position(), before.ids())
+  }
 }
 
 fn Source.later_lap(self, skipped: Int) -> List<Size> {
@@ -144,4 +203,11 @@ fn positions_by_id<Item: Owned + Copy>(entries: [Entry<Item>]) -> Map<Id, Size> 
   var position_of = Map<Id, Size>()
   for position, each in entries { position_of[each.id] = position }
   position_of
+}
+
+// Returns the position that an upcoming row plays, if laps repeat.
+pub spec fn Source.position_at(self, row: Int) -> Int {
+  beyond = row - @waiting.size
+  if beyond < 0 { return @waiting.items()[row] }
+  @later_lap(beyond / @entries.size)[beyond % @entries.size]
 }
