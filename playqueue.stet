@@ -203,6 +203,8 @@ pub fn PlayQueue.set_repeat(edit self, repeat: Repeat) { @repeat = repeat }
 // Begins a shuffled lap, in which the latest source entry to play has had its turn. If shuffle is
 // already on, it shuffles again. Pass a fresh random number, which decides the later laps too.
 pub fn PlayQueue.shuffle(edit self, random_number: i128) {
+  claim @is_shuffled() and @source.has_whole_lap_ahead()
+
   @source.restart(lap_order.shuffle_from(random_number))
 }
 

@@ -4,11 +4,19 @@ part of source
 
 // Replaces the list with an edited one. An entry is the same in both if its id is.
 pub fn Source.absorb(edit self, take entries: List<Entry<Item>>) {
-  came_from = find_each(entries, @entries)
-  moved_to = find_each(@entries, entries)
+  old_position_of = positions_by_id(@entries)
+  came_from = entries.map(each => old_position_of.get(each.id))
+  moved_to = inverse(came_from, @entries.size)
   kept = @waiting.filter_map(position => moved_to[position])
   added = positions(0, entries.size).filter(position => came_from[position] is none)
 
+  proof moving_adds_no_repeats(@waiting.items(), moved_to, came_from)
+  prove has_no_repeats(kept, entries.size)
+  prove has_no_repeats(added, entries.size)
+  prove every position in kept { came_from[position] is not none }
+  prove has_no_repeats(kept + added, entries.size)
+
+  @waiting.clear()
   @entries = entries
   @place = if @place is :on(was) and moved_to[was] is some(position) {
     :on(position)
@@ -16,20 +24,16 @@ pub fn Source.absorb(edit self, take entries: List<Entry<Item>>) {
     :before(closest_gap(came_from, @place.following()))
   }
 
-  // The slots say where the new entries go. The others fill the rest in the order that they had.
-  var rows = @slots(kept, added), used = 0
-  for edit position in rows {
-    if came_from[position] is none { continue }
-    position = kept[used]
-    used += 1
-  }
-
-  @set_waiting(rows)
+  @set_waiting(fill_slots(@slots(kept, added), kept, came_from))
 }
 
 // Mixes the positions that are still waiting with the new ones that join this lap. In a shuffle
 // they all join, at random. Otherwise they go by the list's order, unless playback is past them.
 fn Source.slots(self, kept: [Size], added: [Size]) -> List<Size> {
+  proved require has_no_repeats(kept + added, @entries.size)
+
+  claim has_no_repeats(result, @entries.size)
+
   if @order is :shuffled(seed) and added.first() is some(first) {
     var slots = kept + added, rng = random.stream(seed, @entries[first].id)
     rng.shuffle(edit slots)
@@ -40,15 +44,51 @@ fn Source.slots(self, kept: [Size], added: [Size]) -> List<Size> {
   (kept + added.filter(position => position >= reached)).sorted()
 }
 
-// Returns the position in `among` of each of these entries.
-fn find_each<Item: Owned + Copy>(entries: [Entry<Item>], among: [Entry<Item>]) -> List<Size?> {
-  position_of = positions_by_id(among)
-  entries.map(each => position_of.get(each.id))
+// Leaves each new entry in its slot, and fills the other slots with the kept entries, in order.
+fn fill_slots(slots: [Size], kept: [Size], came_from: [Size?]) -> List<Size> {
+  proved require has_no_repeats(slots, came_from.size), has_no_repeats(kept, came_from.size)
+  proved require every position in kept { came_from[position] is not none }
+
+  claim has_no_repeats(result, came_from.size)
+
+  var rows = List<Size>(), used = 0
+  for at, slot in slots {
+    invariant rows.size == at and 0 <= used <= kept.size and has_no_repeats(rows, came_from.size)
+    invariant every row, position in rows {
+      if came_from[position] is none { position == slots[row] } else { kept[..used].has(position) }
+    }
+
+    if came_from[slot] is none {
+      rows.push(slot)
+    } else {
+      rows.push(kept[used])
+      used += 1
+    }
+  }
+
+  rows
+}
+
+// Turns each new position's old one into each old position's new one.
+fn inverse(came_from: [Size?], old_size: Size) -> List<Size?> {
+  claim result.size == old_size
+  claim every was, now in result {
+    if now is some(position) { position < came_from.size and came_from[position] == was }
+  }
+
+  var moved_to: List<Size?> = List.filled(old_size, none)
+  for position, origin in came_from {
+    if origin is some(was) { moved_to[was] = position }
+  }
+
+  moved_to
 }
 
 // Finds an old gap in the edited list, as the first one that leaves the most entries on the side
 // where they were. Following a neighbor instead would go wrong whenever that neighbor was moved.
 fn closest_gap(came_from: [Size?], old_gap: Size) -> Size {
+  claim result <= came_from.size
+
   var best: Size = 0, best_score = 0, score = 0
   for position, origin in came_from {
     was = origin else continue

@@ -1,11 +1,11 @@
 // The source list, and how far playback has got through it. A lap is one pass through the list. A
 // position counts entries in the list's own order, and a row counts them in the order they'll play.
 
-part edits, rewind
+part edits, lemmas, rewind
 
 import random
 import ./entry { Entry, Id }
-import ./lap_order { Order, positions }
+import ./lap_order { Order, has_no_repeats, positions }
 
 // Playback is on the entry that it played last. If there isn't one, it's in the gap before a
 // position, which may be the end of the list.
@@ -32,9 +32,16 @@ pub type Source<Item: Owned + Copy> {
   pub readonly waiting: Deque<Size>,
   place: Place = :before(0),
   pub readonly order: Order = :listed,
+  // One for each play that can be undone. A restart abandons the laps of the steps before it.
   steps: List<Step> = [],
   steps_since_restart: Size = 0,
 }
+  // No entry is ever waiting twice in one lap.
+  claim has_no_repeats(@waiting.items(), @entries.size)
+  claim match @place {
+    :on(position) => position < @entries.size
+    :before(position) => position <= @entries.size
+  }
 
 pub fn Source.new(take entries: List<Entry<Item>>) -> Source<Item> {
   waiting = Deque.of(positions(0, entries.size))
@@ -158,21 +165,6 @@ fn Source.begin_later_lap(edit self, skipped: Int) {
   }
 }
 
-// Beginning the next lap changes no upcoming row.
-proof fn rows_stand<Item: Owned + Copy>(before: Source<Item>, after: Source<Item>, row: Int) {
-  require 0 <= row <= Int.max_value(), before.entries.size > 0, before.waiting.is_empty()
-  require identical(after.entries, before.entries), after.order == before.order.next()
-  require identical(after.waiting.items(), before.later_lap(0))
-
-  claim after.position_at(row) == before.position_at(row)
-
-  size = before.entries.size
-  if row >= size {
-    prove (row - size) / size == row / size - 1 and (row - size) % size == row % size
-    lap_order.later_laps_stand(before.order, row / size - 1, before.place.position(), before.ids())
-  }
-}
-
 fn Source.later_lap(self, skipped: Int) -> List<Size> {
   @order.later_lap(skipped, @waiting.last() else @place.position(), @ids())
 }
@@ -180,6 +172,8 @@ fn Source.later_lap(self, skipped: Int) -> List<Size> {
 // Begins a lap from where playback is. A shuffled one has every other entry, and a listed one has
 // the entries that follow.
 pub fn Source.restart(edit self, order: Order) {
+  claim if order is :shuffled(_) { @has_whole_lap_ahead() }
+
   @order = order
   @steps_since_restart = 0
   @set_waiting(order.lap(@ids()))
@@ -188,6 +182,8 @@ pub fn Source.restart(edit self, order: Order) {
 // Makes these rows the rest of the lap, apart from the entry that playback is on. A listed lap has
 // no order of its own, so it takes whatever follows in the list instead.
 fn Source.set_waiting(edit self, rows: [Size]) {
+  proved require has_no_repeats(rows, @entries.size)
+
   @waiting = Deque.of(
     if @order is :listed {
       positions(@place.following(), @entries.size)
@@ -200,6 +196,8 @@ fn Source.set_waiting(edit self, rows: [Size]) {
 fn Source.ids(self) -> List<Id> { @entries.map(each => each.id) }
 
 fn positions_by_id<Item: Owned + Copy>(entries: [Entry<Item>]) -> Map<Id, Size> {
+  claim every _, position in result { position < entries.size }
+
   var position_of = Map<Id, Size>()
   for position, each in entries { position_of[each.id] = position }
   position_of
@@ -210,4 +208,11 @@ pub spec fn Source.position_at(self, row: Int) -> Int {
   beyond = row - @waiting.size
   if beyond < 0 { return @waiting.items()[row] }
   @later_lap(beyond / @entries.size)[beyond % @entries.size]
+}
+
+// Whether every entry is waiting, apart from the one that playback is on.
+pub spec fn Source.has_whole_lap_ahead(self) -> Bool {
+  every position: Size {
+    position >= @entries.size or @waiting.items().has(position) == (@place != :on(position))
+  }
 }
