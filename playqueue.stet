@@ -254,6 +254,7 @@ pub fn PlayQueue.update_source<Item: Key + Owned + Copy>(edit self, items: [Item
 // Switches to another list, which plays from its start after the hand-queued items.
 pub fn PlayQueue.switch_source(edit self, items: [Item]) {
   @source.absorb(items.map(item => @maker.make(:source, item)))
+  @source.restart(@source.order.next())
 }
 
 // Forgets all but the last `count` entries of the history, which otherwise grows with every play.

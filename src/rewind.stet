@@ -7,6 +7,7 @@ type Step {
   // The entry that playback was on, and the one that came next in the list.
   on: Id?,
   following: Id?,
+  was_at_start: Bool,
   // The entries that this step took from the lap that it began in.
   taken: List<Id>,
   // That lap, if the step ran past the end of it.
@@ -21,6 +22,7 @@ fn Source.record_step(edit self, taken: Size, ends_lap: Bool) {
   step = Step {
     on: @place.position().map(position => @entries[position].id),
     following: @entries.get(@place.following())?.id,
+    was_at_start: @place == :before(0),
     taken: List.filled_by(taken, row => @entries[@waiting[row]].id),
     ended: if ends_lap {
       @ids().max().map(newest => EndedLap { order: @order, newest })
@@ -65,6 +67,7 @@ pub fn Source.keep_last_steps(edit self, count: Size) {
 
 // Returns where playback was before this step, or none if the entries around it have gone.
 fn Step.place_before(self, position_of: Map<Id, Size>) -> Place? {
+  if @was_at_start { return :before(0) }
   if @on is some(id) and position_of.get(id) is some(position) { return :on(position) }
   :before(try position_of.get(try @following))
 }

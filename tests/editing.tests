@@ -148,3 +148,20 @@ test "an edit at a position that isn't there is refused" {
   expect queue.move_source(-1, 0) fails :no_such_position(-1)
   expect picture(queue) == "[a]bc"
 }
+
+test "a drag in one list has no effect on the list that replaces it" {
+  var queue = playing("abc")
+  queue.drag(1, 0)
+  queue.switch_source(['x', 'y', 'z'])
+  queue.move_source(2, 0)
+  expect picture(queue) == "[a]zxy"
+}
+
+test "going back to before the source began leaves all of it to play, however it was edited" {
+  var queue = playing("abc", 0)
+  queue.add_to_queue('X')
+  press_next(edit queue, 2)
+  queue.move_source(0, 2)
+  queue.previous()
+  expect picture(queue) == "[X]bca"
+}
