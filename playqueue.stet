@@ -106,7 +106,14 @@ pub fn PlayQueue.next(edit self) -> ignorable Bool {
 // Call this when the current item ends by itself. It returns true if the player should now start
 // `current()`, and false if it should stop.
 pub fn PlayQueue.finish(edit self) -> Bool {
-  claim identical(self, old self) or @has_played_row(old self, 0)
+  spec replays = old @repeat is :one and (old self).current() is not none
+
+  claim result == (replays or (old self).entry_at(0) is not none)
+  claim if result and not replays {
+    @has_played_row(old self, 0)
+  } else {
+    identical(self, old self)
+  }
 
   if @repeat is :one and not @played.is_empty() { return true }
   @next()
@@ -148,6 +155,8 @@ pub fn PlayQueue.skip_to(edit self, row: Int) fails Refusal {
 
 // Plays an entry of the source, and begins a lap from it.
 pub fn PlayQueue.play_source(edit self, position: Int) fails Refusal {
+  claim succeeds == (0 <= position < old @source.entries.size)
+
   claim if succeeds {
     identical(@played, old @played + [@source_entries()[position]])
   } else {
@@ -178,6 +187,15 @@ pub fn PlayQueue.add_to_queue(edit self, take item: Item) {
 // Moves a row of the upcoming list so that it becomes row `to`, and leaves the source as it is. A
 // source entry that's dragged ahead of a hand-queued item leaves its lap, and is queued by hand.
 pub fn PlayQueue.drag(edit self, from: Int, to: Int) fails Refusal {
+  claim fails
+    == (min(from, to) < 0 or max(from, to) >= old @remaining() or from < old @queued.size <= to)
+
+  claim every was in old @queued.items() {
+    any each in @queued.items() { identical(each, was) }
+  }
+
+  claim if fails { identical(self, old self) }
+
   @check_editable(from)
   @check_editable(to)
   by_hand = @queued.size
@@ -194,6 +212,14 @@ pub fn PlayQueue.drag(edit self, from: Int, to: Int) fails Refusal {
 
 // Removes a row of the upcoming list. A source entry stays in the source, and only misses this lap.
 pub fn PlayQueue.remove(edit self, row: Int) fails Refusal {
+  spec queued = old @queued.items()
+
+  claim identical(
+    @queued.items(),
+    if 0 <= row < queued.size { queued.without(row) } else { queued },
+  )
+  claim if fails { identical(self, old self) }
+
   @check_editable(row)
   if row < @queued.size { @queued.remove(row) } else { @source.remove_row(row - @queued.size) }
 }
@@ -216,6 +242,10 @@ pub fn PlayQueue.unshuffle(edit self) {
 // Adds items to the source, so that the first is at `position`. They join a shuffled lap at random
 // rows. This and the other edits take time in proportion to the source's size.
 pub fn PlayQueue.insert_source(edit self, position: Int, items: [Item]) fails Refusal {
+  claim succeeds == (0 <= position <= old @source.entries.size)
+
+  claim if fails { identical(self, old self) }
+
   entries = @source.entries
   if not 0 <= position <= entries.size { fail :no_such_position(position) }
   added = items.map(item => @maker.make(:source, item))
@@ -224,12 +254,20 @@ pub fn PlayQueue.insert_source(edit self, position: Int, items: [Item]) fails Re
 
 // Removes an entry from the source. If it's current or in the history, it stays there.
 pub fn PlayQueue.remove_source(edit self, position: Int) fails Refusal {
+  claim succeeds == (0 <= position < old @source.entries.size)
+
+  claim if fails { identical(self, old self) }
+
   @check_position(position)
   @source.absorb(@source.entries[..position] + @source.entries[position + 1..])
 }
 
 // Moves an entry of the source so that its position is `to`.
 pub fn PlayQueue.move_source(edit self, from: Int, to: Int) fails Refusal {
+  claim succeeds == (min(from, to) >= 0 and max(from, to) < old @source.entries.size)
+
+  claim if fails { identical(self, old self) }
+
   @check_position(from)
   @check_position(to)
   var entries = @source.entries
