@@ -12,7 +12,6 @@ proof fn rows_stand<Item: Owned + Copy>(before: Source<Item>, after: Source<Item
 
   size = before.entries.size
   if row >= size {
-    prove (row - size) / size == row / size - 1 and (row - size) % size == row % size
     lap_order.later_laps_stand(before.order, row / size - 1, before.place.position(), before.ids())
   }
 }

@@ -58,7 +58,6 @@ pub fn Source.upcoming(self, count: Size, repeats: Bool) -> List<Entry<Item>> {
   while rows.size < count and @has_row(rows.size, repeats) {
     decreases count - rows.size
     invariant laps >= 0 and rows.size == min(count, @waiting.size + laps * @entries.size)
-    invariant laps == 0 or @is_endless(repeats)
     invariant every row, position in rows { position == @position_at(row) }
 
     rows.extend(@later_lap(laps).first_items(count - rows.size))
