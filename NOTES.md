@@ -13,3 +13,19 @@
 4. What I queued by hand plays before the rest, and is never lost unless I remove it.
 5. The history has only what really played, in order, and Previous goes back through it.
 6. Editing my list never interrupts what's playing, and doesn't reshuffle the rest of the lap.
+
+## Other rules
+- When nothing is left to play, the last item stays current.
+- An item that repeat-one plays again is in the history once.
+- Under repeat-all, each shuffled lap has a fresh order. Hand-queued items don't repeat.
+- Turning shuffle off carries on in the source's order, after the latest source entry to play.
+- Choosing a source entry under shuffle begins a whole new lap with it.
+- A skip passes over source entries, but hand-queued items stay queued.
+- Previous returns a hand-queued item to the front of the queue, and a source entry to its lap, behind the hand-queued items. It also brings back what a skip passed over.
+- Going back to before a shuffle began makes that lap begin earlier. Going back into the lap before forgets any drags and removals in the one that's left.
+- A source entry that's dragged ahead of a hand-queued item becomes hand-queued, with a new id. A hand-queued item can't be dragged behind a source entry.
+- Drags and removals of source rows last until the lap ends or shuffle changes.
+- Unshuffled, playback follows the current entry when it's moved, and an entry that's added behind it waits for the next lap. Once a source row has been dragged or removed, the lap keeps the listener's order, and moves in the source show from the next lap.
+- Shuffled, a new entry joins the current lap at a random row. Later laps keep their order through an edit too, apart from the swap at a lap's start that keeps an entry from playing twice running.
+- An entry that's removed from the source plays on if it's current, and Previous can still reach it, but it's never upcoming again.
+- Where `update_source` can't tell from their neighbors which of two equal items was removed, it picks one. `remove_source` says exactly.
