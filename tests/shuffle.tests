@@ -70,3 +70,23 @@ test "each order is about as likely as any other, and later laps are shuffled af
 
   expect alike < 400
 }
+
+test "shuffling again goes by the new random number alone" (first: u64, second: u64) {
+  var once = playing("abcdefgh", 3)
+  once.set_repeat(:all)
+  var twice = copy once
+  twice.shuffle(first)
+  twice.shuffle(second)
+  once.shuffle(second)
+  expect twice.upcoming(24) == once.upcoming(24)
+}
+
+test "choosing the same source entry again deals a different lap" (seed: u64) {
+  // With this many entries, two fresh laps are never alike by chance.
+  var queue = playing("abcdefghijklmnopqrstuvwxyz", 0)
+  queue.shuffle(seed)
+  queue.play_source(0)
+  listed = queue.upcoming(25)
+  queue.play_source(0)
+  expect queue.upcoming(25) != listed
+}
