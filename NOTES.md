@@ -28,4 +28,5 @@
 - Unshuffled, playback follows the current entry when it's moved, and an entry that's added behind it waits for the next lap. Once a source row has been dragged or removed, the lap keeps the listener's order, and moves in the source show from the next lap.
 - Shuffled, a new entry joins the current lap at a random row. Later laps keep their order through an edit too, apart from the swap at a lap's start that keeps an entry from playing twice running.
 - An entry that's removed from the source plays on if it's current, and Previous can still reach it, but it's never upcoming again.
+- Unshuffled, Previous to a removed entry carries on at the entry that followed it then. If that has gone too, it carries on at the entry that Previous left, or, from a later lap, at those that were appended since.
 - Where `update_source` can't tell from their neighbors which of two equal items was removed, it picks one. `remove_source` says exactly.

@@ -75,3 +75,47 @@ test "a trimmed history goes back only as far as was kept" {
   expect queue.previous() and queue.previous() and not queue.previous()
   expect picture(queue) == "[X]cd"
 }
+
+test "going back to a removed entry carries on from where it was" {
+  (version, expected) = each(
+    // The entry that followed it is still there, so what the skip passed over comes back.
+    ("acdef", "a[b]cdef"),
+    // That has gone too, so playback stays just before the entry that Previous left.
+    ("adef", "a[b]ef"),
+    ("adf", "a[b]f"),
+    ("ad", "a[b]"),
+  )
+
+  var queue = playing("abcdef", 2)
+  queue.skip_to(2)
+  queue.update_source(version.char_list())
+  queue.previous()
+  expect picture(queue) == expected
+}
+
+test "going back to the removed end of the last lap leaves what was appended since" {
+  (version, expected) =
+    each(("abxy", "ab[c]xy"), ("zabx", "ab[c]x"), ("ab", "ab[c]"), ("xy", "ab[c]xy"))
+
+  var queue = playing("abc", 3)
+  queue.set_repeat(:all)
+  queue.next()
+  queue.set_repeat(:off)
+  queue.update_source(version.char_list())
+  queue.previous()
+  expect picture(queue) == expected
+}
+
+test "entries that were added since a shuffled lap ended are shuffled in it too" (seed: u64) {
+  // With this many entries, a shuffle never leaves them in order by chance.
+  added = "cdefghijklmnopqrstuvwxyz"
+  var queue = playing("ab", 0)
+  queue.set_repeat(:all)
+  queue.shuffle(seed)
+  press_next(edit queue, 3)
+  queue.set_repeat(:off)
+  queue.insert_source(2, added.char_list())
+  queue.previous()
+  heard = press_next(edit queue, 99)
+  expect sorted(heard) == added and heard != added
+}
