@@ -5,6 +5,7 @@
 - What does Next do under repeat-one? It moves on, as it does with repeat off. Only an item that ends by itself plays again.
 - Does a shuffle that's turned on partway through include what has already played? It does: it begins a new lap, in which only the latest source entry counts as played.
 - Must a shuffled lap still play the entries that the listener skips over or removes from the upcoming list? It doesn't. They're back in the next lap.
+- Where does a new entry belong in an unshuffled lap that has a dragged row? It takes the row that it would have had if the waiting entries were in the source's order, so it can be parted from its neighbors. With a b c d e f, b playing and f dragged to the front, an X inserted between d and e gives f c X d e. Keeping it beside a neighbor would give f c d X e, but needs a rule for when that neighbor is the dragged one.
 
 ## Rules that must always hold
 1. The upcoming list is exactly what I'll hear if I keep pressing Next.
@@ -26,6 +27,7 @@
 - A source entry that's dragged ahead of a hand-queued item becomes hand-queued, with a new id. A hand-queued item can't be dragged behind a source entry.
 - Drags and removals of source rows last until the lap ends or shuffle changes.
 - Unshuffled, playback follows the current entry when it's moved, and an entry that's added behind it waits for the next lap. Once a source row has been dragged or removed, the lap keeps the listener's order, and moves in the source show from the next lap.
+- A new entry joins such a lap if it comes after the current entry in the source, or after any that's waiting. The open questions say at which row.
 - Shuffled, a new entry joins the current lap at a random row. Later laps keep their order through an edit too, apart from the swap at a lap's start that keeps an entry from playing twice running.
 - An entry that's removed from the source plays on if it's current, and Previous can still reach it, but it's never upcoming again.
 - Unshuffled, Previous to a removed entry carries on at the entry that followed it then. If that has gone too, it carries on at the entry that Previous left, or, from a later lap, at those that were appended since.

@@ -59,6 +59,38 @@ test "a dragged lap keeps its order through edits" {
   expect picture(queue) == "[a]ebcdx"
 }
 
+test "in a dragged lap, a new entry takes the row that it would have had without the drag" {
+  (position, expected) = each(
+    (1, "a[b]fcde"),
+    (2, "a[b]Xfcde"),
+    (3, "a[b]fXcde"),
+    (4, "a[b]fcXde"),
+    (5, "a[b]fcdXe"),
+    (6, "a[b]fcdeX"),
+  )
+
+  var queue = playing("abcdef", 2)
+  queue.drag(3, 0)
+  queue.insert_source(position, ['X'])
+  expect picture(queue) == expected
+}
+
+test "while a dragged entry plays, a new one joins the lap if it follows any that's waiting" {
+  (position, expected) = each((2, "ab[f]cde"), (3, "ab[f]cXde"), (6, "ab[f]cdeX"))
+  var queue = playing("abcdef", 2)
+  queue.drag(3, 0)
+  queue.next()
+  queue.insert_source(position, ['X'])
+  expect picture(queue) == expected
+}
+
+test "a new entry just after the current one joins a lap whose first rows were removed" {
+  var queue = playing("abcde", 2)
+  queue.remove(0)
+  queue.insert_source(2, ['X'])
+  expect picture(queue) == "a[b]Xde"
+}
+
 test "edits don't reshuffle a lap" (seed: u64) {
   var queue = playing("abcdefg")
   queue.shuffle(seed)
