@@ -30,5 +30,6 @@
 - A new entry joins such a lap if it comes after the current entry in the source, or after any that's waiting. The open questions say at which row.
 - Shuffled, a new entry joins the current lap at a random row. Later laps keep their order through an edit too, apart from the swap at a lap's start that keeps an entry from playing twice running.
 - An entry that's removed from the source plays on if it's current, and Previous can still reach it, but it's never upcoming again.
+- Unshuffled, playback keeps a removed entry's place through later edits, as the gap that leaves the most entries on the side where they were. If several do, it's the first, since playing an entry again is better than missing one.
 - Unshuffled, Previous to a removed entry carries on at the entry that followed it then. If that has gone too, it carries on at the entry that Previous left, or, from a later lap, at those that were appended since.
-- Where `update_source` can't tell from their neighbors which of two equal items was removed, it picks one. `remove_source` says exactly.
+- Where `update_source` can't tell from their neighbors which of two equal items was removed, it picks one. `remove_source` says exactly. Equal items that were moved keep their order.

@@ -25,6 +25,14 @@ test "the place of a removed entry doesn't follow a neighbor that's moved" {
   expect picture(queue) == expected
 }
 
+test "if a removed entry's place is in doubt, an entry is played again rather than missed" {
+  (version, expected) = each(("adbef", "ab[c]dbef"), ("fedba", "ab[c]fedba"))
+  var queue = playing("abcdef", 3)
+  queue.remove_source(2)
+  queue.update_source(version.char_list())
+  expect picture(queue) == expected
+}
+
 test "playback follows the current entry when it's moved" {
   var queue = playing("abcd", 3)
   queue.move_source(2, 0)
@@ -192,6 +200,15 @@ test "a new version of the list keeps the place, even among duplicates" {
   var queue = playing("abacad", 3)
   queue.update_source(version.char_list())
   expect spelled(queue.source_entries()) == version
+  expect picture(queue) == expected
+}
+
+test "equal items that move together keep their order, so playback stays on the same one" {
+  (presses, expected) = each((1, "[a]a"), (2, "a[a]"))
+  var queue = playing("aabcd", presses)
+  before = copy queue.source_entries()
+  queue.update_source("bcdaa".char_list())
+  expect queue.source_entries() == before[2..] + before[..2]
   expect picture(queue) == expected
 }
 
