@@ -40,7 +40,7 @@ fn Source.slots(self, kept: [Size], added: [Size]) -> List<Size> {
     return slots
   }
 
-  reached = min(@place.following(), kept.min() else @entries.size)
+  reached = @place.first_ahead(kept)
   (kept + added.filter(position => position >= reached)).sorted()
 }
 

@@ -39,25 +39,42 @@ fn Source.record_step(edit self, taken: Size, ends_lap: Bool) {
 pub fn Source.rewind(edit self) {
   step = @steps.pop() else panic("each source entry that played has a step")
   position_of = positions_by_id(@entries)
-  var returned = step.taken.filter_map(id => position_of.get(id))
+  place = step.place_before(position_of)
   if @steps_since_restart == 0 {
     // The step's own lap was abandoned, so this lap now begins one entry earlier.
-    returned = if @place is :on(position) { [position] } else { [] }
-  } else {
-    @steps_since_restart -= 1
-    if step.ended is some(lap) { @reopen(lap) }
+    return @put_back(if @place is :on(position) { [position] } else { [] }, place)
   }
 
-  @place = step.place_before(position_of) else :before(@place.position() else @place.following())
+  @steps_since_restart -= 1
+  returned = step.taken.filter_map(id => position_of.get(id))
+  match step.ended {
+    some(lap) => @reopen(lap, returned, place)
+    none => @put_back(returned, place)
+  }
+}
+
+// Goes back to a place in this lap, and returns some positions to its front. If that place has
+// gone, playback stays just before the entry that it was on.
+fn Source.put_back(edit self, returned: [Size], place: Place?) {
+  proved require every position in returned { position < @entries.size }
+  proved require if place is some(there) { there.is_within(@entries.size) }
+
+  @place = place else :before(@place.position() else @place.following())
   @set_waiting(Set.of(returned + @waiting.into_list()).keys())
 }
 
-// Goes to where a lap ended, which leaves only the entries that were added later to play.
-fn Source.reopen(edit self, lap: EndedLap) {
+// Goes back to a place in a lap that had ended, or to its end if that place has gone. After the
+// returned positions, all that's left to play is the entries that would have joined it since.
+fn Source.reopen(edit self, lap: EndedLap, returned: [Size], place: Place?) {
+  proved require every position in returned { position < @entries.size }
+  proved require if place is some(there) { there.is_within(@entries.size) }
+
   last_known = @entries.find_last_where(each => each.id <= lap.newest)
-  @place = :before(if last_known is some(position) { position + 1 } else { 0 })
+  @place = place else :before(if last_known is some(position) { position + 1 } else { 0 })
   @order = lap.order
-  @set_waiting(@order.lap(@ids()).filter(position => @entries[position].id > lap.newest))
+  reached = if @order is :shuffled(_) { 0 } else { @place.first_ahead(returned) }
+  added = @order.lap(@ids()).filter(position => @entries[position].id > lap.newest)
+  @set_waiting(Set.of(returned + added.filter(position => position >= reached)).keys())
 }
 
 pub fn Source.keep_last_steps(edit self, count: Size) {

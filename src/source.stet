@@ -26,6 +26,19 @@ fn Place.following(self) -> Size {
   }
 }
 
+// Returns the first position that an unshuffled lap isn't yet past. After a drag, an entry that's
+// waiting may come before the one that playback is on.
+fn Place.first_ahead(self, waiting: [Size]) -> Size {
+  min(@following(), waiting.min() else @following())
+}
+
+spec fn Place.is_within(self, size: Int) -> Bool {
+  match self {
+    :on(position) => position < size
+    :before(position) => position <= size
+  }
+}
+
 pub type Source<Item: Owned + Copy> {
   pub readonly entries: List<Entry<Item>>,
   // The positions that this lap has yet to play, in the order that it will.
@@ -38,10 +51,7 @@ pub type Source<Item: Owned + Copy> {
 }
   // No entry is ever waiting twice in one lap.
   claim has_no_repeats(@waiting.items(), @entries.size)
-  claim match @place {
-    :on(position) => position < @entries.size
-    :before(position) => position <= @entries.size
-  }
+  claim @place.is_within(@entries.size)
 
 pub fn Source.new(take entries: List<Entry<Item>>) -> Source<Item> {
   waiting = Deque.of(positions(0, entries.size))

@@ -170,6 +170,17 @@ test "going back into the last lap doesn't lose an entry that was added since" {
   expect press_next(edit queue, 9) == "x"
 }
 
+test "going back into the last lap doesn't take in an entry that was added behind playback" {
+  var queue = playing("abc")
+  if each(false, true) { queue.remove(0) } else { queue.next() }
+  queue.set_repeat(:all)
+  press_next(edit queue, 2)
+  queue.insert_source(3, ['y'])
+  queue.insert_source(0, ['x'])
+  queue.previous()
+  expect spelled(queue.upcoming(6)) == "yxabcy"
+}
+
 test "switching lists keeps the history, the current item and the hand-queued ones" {
   var queue = playing("abc", 2)
   queue.add_to_queue('X')
