@@ -79,13 +79,19 @@ pub fn PlayQueue.upcoming(self, count: Size) -> List<Entry<Item>> {
   claim result.size >= min(count, @queued.size)
   claim every row in 0..min(count, @queued.size) { identical(result[row], @queued.items()[row]) }
 
+  claim every row in 0..min(count, @remaining()) { identical(result.get(row), @rows().get(row)) }
+
   by_hand = List.filled_by(min(count, @queued.size), row => @queued[row])
   by_hand + @source.upcoming(count - by_hand.size, @repeat is :all)
 }
 
 // Returns how many upcoming rows there are before the next lap. Only these can be dragged or
 // removed.
-pub fn PlayQueue.remaining(self) -> Size { @queued.size + @source.waiting.size }
+pub fn PlayQueue.remaining(self) -> Size {
+  claim result == @rows().size
+
+  @queued.size + @source.waiting.size
+}
 
 // Returns the source in its own order, whether or not shuffle is on.
 pub fn PlayQueue.source_entries(self) -> [Entry<Item>] { @source.entries }
@@ -194,6 +200,18 @@ pub fn PlayQueue.drag(edit self, from: Int, to: Int) fails Refusal {
     any each in @queued.items() { identical(each, was) }
   }
 
+  // The row lands where it was dropped, and the others keep their order.
+  spec rows = old @rows()
+  claim if succeeds {
+    @rows().size == rows.size
+      and identical(@rows().without(to), rows.without(from))
+      and if to < old @queued.size <= from {
+        @queued.size == old @queued.size + 1 and identical(@rows()[to].item, rows[from].item)
+      } else {
+        @queued.size == old @queued.size and identical(@rows()[to], rows[from])
+      }
+  }
+
   claim if fails { identical(self, old self) }
 
   @check_editable(from)
@@ -218,7 +236,13 @@ pub fn PlayQueue.remove(edit self, row: Int) fails Refusal {
     @queued.items(),
     if 0 <= row < queued.size { queued.without(row) } else { queued },
   )
-  claim if fails { identical(self, old self) }
+
+  claim succeeds == (0 <= row < old @remaining())
+  claim if succeeds {
+    identical(@rows(), (old @rows()).without(row))
+  } else {
+    identical(self, old self)
+  }
 
   @check_editable(row)
   if row < @queued.size { @queued.remove(row) } else { @source.remove_row(row - @queued.size) }
@@ -297,6 +321,12 @@ pub fn PlayQueue.switch_source(edit self, items: [Item]) {
 
 // Forgets all but the last `count` entries of the history, which otherwise grows with every play.
 pub fn PlayQueue.trim_history(edit self, count: Size) {
+  spec history = (old self).history()
+
+  claim identical(@history(), history[max(history.size - count, 0)..])
+  claim identical(@current(), (old self).current())
+  claim every row: Int { identical(@entry_at(row), (old self).entry_at(row)) }
+
   @played.remove_range(0, max(@history().size - count, 0))
   @source.keep_last_steps(@played.count(each => each.origin is :source))
 }
@@ -331,6 +361,9 @@ pub spec fn PlayQueue.entry_at(self, row: Int) -> Entry<Item>? {
   if row >= @queued.size + @source.waiting.size and not is_endless { return none }
   @source.entries.get(@source.position_at(row - @queued.size))
 }
+
+// Returns the upcoming list as far as the end of this lap.
+pub spec fn PlayQueue.rows(self) -> [Entry<Item>] { @queued.items() + @source.rest_of_lap() }
 
 // Whether this row of `before` is now current, what was current has joined the history, and no
 // other hand-queued item has gone.

@@ -219,6 +219,11 @@ pub spec fn Source.position_at(self, row: Int) -> Int {
   @later_lap(beyond / @entries.size)[beyond % @entries.size]
 }
 
+// Returns the entries that this lap has yet to play, in the order that it will.
+pub spec fn Source.rest_of_lap(self) -> [Entry<Item>] {
+  @waiting.items().map(position => @entries[position])
+}
+
 // Whether every entry is waiting, apart from the one that playback is on.
 pub spec fn Source.has_whole_lap_ahead(self) -> Bool {
   every position: Size {
