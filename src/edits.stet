@@ -16,7 +16,6 @@ pub fn Source.absorb(edit self, take entries: List<Entry<Item>>) {
   prove every position in kept { came_from[position] is not none }
   prove has_no_repeats(kept + added, entries.size)
 
-  @waiting.clear()
   @entries = entries
   @place = if @place is :on(was) and moved_to[was] is some(position) {
     :on(position)
@@ -24,23 +23,30 @@ pub fn Source.absorb(edit self, take entries: List<Entry<Item>>) {
     :before(closest_gap(came_from, @place.following()))
   }
 
-  @set_waiting(fill_slots(@slots(kept, added), kept, came_from))
+  rows = fill_slots(slots(kept, added, @place, @order, @entries), kept, came_from)
+  @waiting = still_to_play(rows, @place, @order, @entries.size)
 }
 
 // Mixes the positions that are still waiting with the new ones that join this lap. In a shuffle
 // they all join, at random. Otherwise they go by the list's order, unless playback is past them.
-fn Source.slots(self, kept: [Size], added: [Size]) -> List<Size> {
-  proved require has_no_repeats(kept + added, @entries.size)
+fn slots<Item: Owned + Copy>(
+  kept: [Size],
+  added: [Size],
+  place: Place,
+  order: Order,
+  entries: [Entry<Item>],
+) -> List<Size> {
+  proved require has_no_repeats(kept + added, entries.size)
 
-  claim has_no_repeats(result, @entries.size)
+  claim has_no_repeats(result, entries.size)
 
-  if @order is :shuffled(seed) and added.first() is some(first) {
-    var slots = kept + added, rng = random.stream(seed, @entries[first].id)
-    rng.shuffle(edit slots)
-    return slots
+  if order is :shuffled(seed) and added.first() is some(first) {
+    var mixed = kept + added, rng = random.stream(seed, entries[first].id)
+    rng.shuffle(edit mixed)
+    return mixed
   }
 
-  reached = @place.first_ahead(kept)
+  reached = place.first_ahead(kept)
   (kept + added.filter(position => position >= reached)).sorted()
 }
 

@@ -60,7 +60,8 @@ fn Source.put_back(edit self, returned: [Size], place: Place?) {
   proved require if place is some(there) { there.is_within(@entries.size) }
 
   @place = place else :before(@place.position() else @place.following())
-  @set_waiting(Set.of(returned + @waiting.into_list()).keys())
+  rows = Set.of(returned + @waiting.into_list()).keys()
+  @waiting = still_to_play(rows, @place, @order, @entries.size)
 }
 
 // Goes back to a place in a lap that had ended, or to its end if that place has gone. After the
@@ -69,12 +70,13 @@ fn Source.reopen(edit self, lap: EndedLap, returned: [Size], place: Place?) {
   proved require every position in returned { position < @entries.size }
   proved require if place is some(there) { there.is_within(@entries.size) }
 
+  added = lap.order.lap(@ids()).filter(position => @entries[position].id > lap.newest)
   last_known = @entries.find_last_where(each => each.id <= lap.newest)
   @place = place else :before(if last_known is some(position) { position + 1 } else { 0 })
   @order = lap.order
   reached = if @order is :shuffled(_) { 0 } else { @place.first_ahead(returned) }
-  added = @order.lap(@ids()).filter(position => @entries[position].id > lap.newest)
-  @set_waiting(Set.of(returned + added.filter(position => position >= reached)).keys())
+  rows = Set.of(returned + added.filter(position => position >= reached)).keys()
+  @waiting = still_to_play(rows, @place, @order, @entries.size)
 }
 
 pub fn Source.keep_last_steps(edit self, count: Size) {

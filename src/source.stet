@@ -52,6 +52,13 @@ pub type Source<Item: Owned + Copy> {
   // No entry is ever waiting twice in one lap.
   claim has_no_repeats(@waiting.items(), @entries.size)
   claim @place.is_within(@entries.size)
+  // The entry that playback is on has had its turn.
+  claim if @place is :on(position) { not @waiting.items().has(position) }
+  // A listed lap has all that follows in the list, in order.
+  claim if @order is :listed {
+    @waiting.size == @entries.size - @place.following()
+      and every row, position in @waiting.items() { position == @place.following() + row }
+  }
 
 pub fn Source.new(take entries: List<Entry<Item>>) -> Source<Item> {
   waiting = Deque.of(positions(0, entries.size))
@@ -110,8 +117,7 @@ pub fn Source.play_position(edit self, position: Size) -> Entry<Item> {
   require position < @entries.size
 
   @record_step(taken: 0, ends_lap: false)
-  @place = :on(position)
-  @restart(@order.next())
+  @restart_at(:on(position), @order.next())
   @entries[position]
 }
 
@@ -164,6 +170,7 @@ fn Source.begin_later_lap(edit self, skipped: Int) {
   }
 
   @waiting = Deque.of(@later_lap(skipped))
+  @place = :before(0)
   @order = @order.next(skipped)
   prove every row: Int {
     if row >= 0 and skipped == 0 and old @waiting.is_empty() {
@@ -183,21 +190,28 @@ fn Source.later_lap(self, skipped: Int) -> List<Size> {
 pub fn Source.restart(edit self, order: Order) {
   claim if order is :shuffled(_) { @has_whole_lap_ahead() }
 
-  @order = order
-  @steps_since_restart = 0
-  @set_waiting(order.lap(@ids()))
+  @restart_at(@place, order)
 }
 
-// Makes these rows the rest of the lap, apart from the entry that playback is on. A listed lap has
-// no order of its own, so it takes whatever follows in the list instead.
-fn Source.set_waiting(edit self, rows: [Size]) {
-  proved require has_no_repeats(rows, @entries.size)
+fn Source.restart_at(edit self, place: Place, order: Order) {
+  proved require place.is_within(@entries.size)
 
-  @waiting = Deque.of(
-    if @order is :listed {
-      positions(@place.following(), @entries.size)
+  @waiting = still_to_play(order.lap(@ids()), place, order, @entries.size)
+  @place = place
+  @order = order
+  @steps_since_restart = 0
+}
+
+// Returns these rows, apart from the entry that playback is on. A listed lap has no order of its
+// own, so it takes whatever follows in a list of this size instead.
+fn still_to_play(rows: [Size], place: Place, order: Order, size: Size) -> Deque<Size> {
+  proved require has_no_repeats(rows, size)
+
+  Deque.of(
+    if order is :listed {
+      positions(place.following(), size)
     } else {
-      rows.filter(position => @place != :on(position))
+      rows.filter(position => place != :on(position))
     }
   )
 }
