@@ -42,6 +42,9 @@ pub type PlayQueue<Item: Owned + Copy> {
   maker: EntryMaker,
   pub readonly repeat: Repeat = :off,
 }
+  // A new entry's id is never one that the source already has.
+  claim every each in @source.entries { each.origin is :source and each.id < @maker.next_id }
+
   // Nothing else changes the history or the current entry: not shuffle, repeat, a drag or an edit.
   claim every pub method except [next, finish, previous, skip_to, play_source, trim_history] {
     identical(@history(), (old self).history()) and identical(@current(), (old self).current())
@@ -59,10 +62,22 @@ pub type PlayQueue<Item: Owned + Copy> {
     remove,
   ] { identical(@queued, old @queued) }
 
+  // Only an edit changes the source.
+  claim every pub method except [
+    insert_source,
+    remove_source,
+    move_source,
+    update_source,
+    switch_source,
+  ] { identical(@source_entries(), (old self).source_entries()) }
+
 // Nothing is current until the first call of `next`.
 pub fn PlayQueue.new(items: [Item]) -> PlayQueue<Item> {
+  claim identical(items_of(result.source_entries()), items)
+  claim identical(result.rows(), result.source_entries()) and result.played.is_empty()
+
   var maker = EntryMaker.new()
-  entries = items.map(item => maker.make(:source, item))
+  entries = maker.make_all(items)
   PlayQueue { source: Source.new(entries), maker }
 }
 
@@ -266,21 +281,30 @@ pub fn PlayQueue.unshuffle(edit self) {
 // Adds items to the source, so that the first is at `position`. They join a shuffled lap at random
 // rows. This and the other edits take time in proportion to the source's size.
 pub fn PlayQueue.insert_source(edit self, position: Int, items: [Item]) fails Refusal {
-  claim succeeds == (0 <= position <= old @source.entries.size)
+  spec before = old @source.entries
 
+  claim succeeds == (0 <= position <= before.size)
   claim if fails { identical(self, old self) }
+  claim if succeeds {
+    @source.entries.size == before.size + items.size
+      and identical(@source.entries[..position], before[..position])
+      and identical(items_of(@source.entries[position..position + items.size]), items)
+      and identical(@source.entries[position + items.size..], before[position..])
+  }
 
   entries = @source.entries
   if not 0 <= position <= entries.size { fail :no_such_position(position) }
-  added = items.map(item => @maker.make(:source, item))
+  added = @maker.make_all(items)
   @source.absorb(entries[..position] + added + entries[position..])
 }
 
 // Removes an entry from the source. If it's current or in the history, it stays there.
 pub fn PlayQueue.remove_source(edit self, position: Int) fails Refusal {
-  claim succeeds == (0 <= position < old @source.entries.size)
+  spec before = old @source.entries
 
+  claim succeeds == (0 <= position < before.size)
   claim if fails { identical(self, old self) }
+  claim if succeeds { identical(@source.entries, before.without(position)) }
 
   @check_position(position)
   @source.absorb(@source.entries[..position] + @source.entries[position + 1..])
@@ -288,9 +312,15 @@ pub fn PlayQueue.remove_source(edit self, position: Int) fails Refusal {
 
 // Moves an entry of the source so that its position is `to`.
 pub fn PlayQueue.move_source(edit self, from: Int, to: Int) fails Refusal {
-  claim succeeds == (min(from, to) >= 0 and max(from, to) < old @source.entries.size)
+  spec before = old @source.entries
 
+  claim succeeds == (min(from, to) >= 0 and max(from, to) < before.size)
   claim if fails { identical(self, old self) }
+  claim if succeeds {
+    @source.entries.size == before.size
+      and identical(@source.entries[to], before[from])
+      and identical(@source.entries.without(to), before.without(from))
+  }
 
   @check_position(from)
   @check_position(to)
@@ -302,8 +332,20 @@ pub fn PlayQueue.move_source(edit self, from: Int, to: Int) fails Refusal {
 
 // Takes a new version of the same list, and works out what was added, removed and moved.
 pub fn PlayQueue.update_source<Item: Key + Owned + Copy>(edit self, items: [Item]) {
+  claim items_of(@source.entries) == items
+
+  indexes = matching.old_indexes(@source.entries.map(each => each.item), items)
   var entries = List<Entry<Item>>()
-  for position, was in matching.old_indexes(@source.entries.map(each => each.item), items) {
+  for position, was in indexes {
+    invariant entries.size == position and @maker.next_id >= old @maker.next_id
+    invariant entries.all_distinct(each => each.id)
+    invariant every at, each in entries {
+      each.item == items[at] and each.origin is :source and match indexes[at] {
+        some(old_position) => identical(each, @source.entries[old_position])
+        none => old @maker.next_id <= each.id < @maker.next_id
+      }
+    }
+
     entries.push(match was {
       some(old_position) => @source.entries[old_position]
       none => @maker.make(:source, items[position])
@@ -315,7 +357,9 @@ pub fn PlayQueue.update_source<Item: Key + Owned + Copy>(edit self, items: [Item
 
 // Switches to another list, which plays from its start after the hand-queued items.
 pub fn PlayQueue.switch_source(edit self, items: [Item]) {
-  @source.absorb(items.map(item => @maker.make(:source, item)))
+  claim identical(items_of(@source.entries), items)
+
+  @source.absorb(@maker.make_all(items))
   @source.restart(@source.order.next())
 }
 
@@ -360,6 +404,10 @@ pub spec fn PlayQueue.entry_at(self, row: Int) -> Entry<Item>? {
   is_endless = @repeat is :all and @source.entries.size > 0
   if row >= @queued.size + @source.waiting.size and not is_endless { return none }
   @source.entries.get(@source.position_at(row - @queued.size))
+}
+
+spec fn items_of<Item: Owned + Copy>(entries: [Entry<Item>]) -> [Item] {
+  entries.map(each => each.item)
 }
 
 // Returns the upcoming list as far as the end of this lap.

@@ -4,6 +4,10 @@ part of source
 
 // Replaces the list with an edited one. An entry is the same in both if its id is.
 pub fn Source.absorb(edit self, take entries: List<Entry<Item>>) {
+  proved require entries.all_distinct(each => each.id)
+
+  claim identical(@entries, old entries)
+
   old_position_of = positions_by_id(@entries)
   came_from = entries.map(each => old_position_of.get(each.id))
   moved_to = inverse(came_from, @entries.size)

@@ -8,7 +8,7 @@ pub type Origin = queued | source
 pub data Entry<Item: Owned + Copy> { id: Id, origin: Origin, item: Item }
 
 // Makes entries, and never gives two of them the same id.
-pub type EntryMaker { next_id: Id }
+pub type EntryMaker { pub readonly next_id: Id }
 
 pub fn EntryMaker.new() -> EntryMaker { EntryMaker { next_id: 0 } }
 
@@ -20,4 +20,14 @@ pub fn EntryMaker.make<Item: Owned + Copy>(
   id = @next_id
   @next_id += 1
   Entry { id, origin, item }
+}
+
+// Makes a source entry for each item.
+pub fn EntryMaker.make_all<Item: Owned + Copy>(edit self, items: [Item]) -> List<Entry<Item>> {
+  claim result.size == items.size and @next_id == old @next_id + items.size
+  claim every at, each in result {
+    each.id == old @next_id + at and each.origin is :source and identical(each.item, items[at])
+  }
+
+  items.map(item => @make(:source, item))
 }

@@ -49,6 +49,8 @@ pub type Source<Item: Owned + Copy> {
   steps: List<Step> = [],
   steps_since_restart: Size = 0,
 }
+  // An id names one entry, which is how edits and steps recognize it.
+  claim @entries.all_distinct(each => each.id)
   // No entry is ever waiting twice in one lap.
   claim has_no_repeats(@waiting.items(), @entries.size)
   claim @place.is_within(@entries.size)
@@ -61,6 +63,8 @@ pub type Source<Item: Owned + Copy> {
   }
 
 pub fn Source.new(take entries: List<Entry<Item>>) -> Source<Item> {
+  proved require entries.all_distinct(each => each.id)
+
   waiting = Deque.of(positions(0, entries.size))
   Source { entries, waiting }
 }
