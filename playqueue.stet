@@ -284,7 +284,7 @@ pub fn PlayQueue.insert_source(edit self, position: Int, items: [Item]) fails Re
   spec before = old @source.entries
 
   claim succeeds == (0 <= position <= before.size)
-  claim if fails { identical(self, old self) }
+  claim if succeeds { @source.has_absorbed_edit(old @source) } else { identical(self, old self) }
   claim if succeeds {
     @source.entries.size == before.size + items.size
       and identical(@source.entries[..position], before[..position])
@@ -303,7 +303,7 @@ pub fn PlayQueue.remove_source(edit self, position: Int) fails Refusal {
   spec before = old @source.entries
 
   claim succeeds == (0 <= position < before.size)
-  claim if fails { identical(self, old self) }
+  claim if succeeds { @source.has_absorbed_edit(old @source) } else { identical(self, old self) }
   claim if succeeds { identical(@source.entries, before.without(position)) }
 
   @check_position(position)
@@ -315,7 +315,7 @@ pub fn PlayQueue.move_source(edit self, from: Int, to: Int) fails Refusal {
   spec before = old @source.entries
 
   claim succeeds == (min(from, to) >= 0 and max(from, to) < before.size)
-  claim if fails { identical(self, old self) }
+  claim if succeeds { @source.has_absorbed_edit(old @source) } else { identical(self, old self) }
   claim if succeeds {
     @source.entries.size == before.size
       and identical(@source.entries[to], before[from])
@@ -333,6 +333,7 @@ pub fn PlayQueue.move_source(edit self, from: Int, to: Int) fails Refusal {
 // Takes a new version of the same list, and works out what was added, removed and moved.
 pub fn PlayQueue.update_source<Item: Key + Owned + Copy>(edit self, items: [Item]) {
   claim items_of(@source.entries) == items
+  claim @source.has_absorbed_edit(old @source)
 
   indexes = matching.old_indexes(@source.entries.map(each => each.item), items)
   var entries = List<Entry<Item>>()

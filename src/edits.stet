@@ -6,7 +6,7 @@ part of source
 pub fn Source.absorb(edit self, take entries: List<Entry<Item>>) {
   proved require entries.all_distinct(each => each.id)
 
-  claim identical(@entries, old entries)
+  claim identical(@entries, old entries) and @has_absorbed_edit(old self)
 
   old_position_of = positions_by_id(@entries)
   came_from = entries.map(each => old_position_of.get(each.id))
@@ -19,16 +19,43 @@ pub fn Source.absorb(edit self, take entries: List<Entry<Item>>) {
   prove has_no_repeats(added, entries.size)
   prove every position in kept { came_from[position] is not none }
   prove has_no_repeats(kept + added, entries.size)
+  prove is_matching(came_from, moved_to, @id_list(), entries.map(each => each.id))
 
-  @entries = entries
-  @place = if @place is :on(was) and moved_to[was] is some(position) {
+  place: Place = if @place is :on(was) and moved_to[was] is some(position) {
     :on(position)
   } else {
     :before(closest_gap(came_from, @place.following()))
   }
 
-  rows = fill_slots(slots(kept, added, @place, @order, @entries), kept, came_from)
-  @waiting = still_to_play(rows, @place, @order, @entries.size)
+  mixed = slots(kept, added, place, @order, entries)
+  proof count_same(mixed, slot => came_from[slot] is not none, slot => not added.has(slot))
+  rows = fill_slots(mixed, kept, came_from)
+  @waiting = still_to_play(rows, place, @order, entries.size)
+  @place = place
+  @entries = entries
+
+  proof edit_keeps_lap(old self, self, came_from, moved_to, rows)
+}
+
+// Whether this is `before` after an edit that disturbed its lap no more than it had to.
+pub spec fn Source.has_absorbed_edit(self, before: Source<Item>) -> Bool {
+  old_ids = before.id_list()
+  ids = @id_list()
+
+  // Playback stays on its entry, unless that was removed.
+  stays = @playing_id()
+    == if before.playing_id() is some(id) and ids.has(id) { some(id) } else { none }
+
+  // Of the entries that are in both lists, the same ones are waiting, and in the same order.
+  keeps_lap =
+    @waiting_ids().filter(id => old_ids.has(id)) == before.waiting_ids().filter(id => ids.has(id))
+  takes_in_new = every id in ids { old_ids.has(id) or @waiting_ids().has(id) }
+
+  @order == before.order and stays and match @order {
+    :listed => true
+    :rearranged => keeps_lap
+    :shuffled(_) => keeps_lap and takes_in_new
+  }
 }
 
 // Mixes the positions that are still waiting with the new ones that join this lap. In a shuffle
@@ -43,7 +70,15 @@ fn slots<Item: Owned + Copy>(
   proved require has_no_repeats(kept + added, entries.size)
 
   claim has_no_repeats(result, entries.size)
+  claim if order is :shuffled(_) {
+    every position in added { result.has(position) }
+  }
 
+  claim result.count(position => not added.has(position)) == kept.size
+
+  prove every position in kept { not added.has(position) }
+  prove kept.count(position => not added.has(position)) == kept.size
+  prove added.count(position => not added.has(position)) == 0
   if order is :shuffled(seed) and added.first() is some(first) {
     var mixed = kept + added, rng = random.stream(seed, entries[first].id)
     rng.shuffle(edit mixed)
@@ -51,7 +86,9 @@ fn slots<Item: Owned + Copy>(
   }
 
   reached = place.first_ahead(kept)
-  (kept + added.filter(position => position >= reached)).sorted()
+  joining = added.filter(position => position >= reached)
+  prove joining.count(position => not added.has(position)) == 0
+  (kept + joining).sorted()
 }
 
 // Leaves each new entry in its slot, and fills the other slots with the kept entries, in order.
@@ -59,11 +96,23 @@ fn fill_slots(slots: [Size], kept: [Size], came_from: [Size?]) -> List<Size> {
   proved require has_no_repeats(slots, came_from.size), has_no_repeats(kept, came_from.size)
   proved require every position in kept { came_from[position] is not none }
 
+  proved require slots.count(slot => came_from[slot] is not none) == kept.size
+
   claim has_no_repeats(result, came_from.size)
+  claim result.filter(position => came_from[position] is not none) == kept
+  claim every slot in slots {
+    if came_from[slot] is none { result.has(slot) }
+  }
 
   var rows = List<Size>(), used = 0
   for at, slot in slots {
     invariant rows.size == at and 0 <= used <= kept.size and has_no_repeats(rows, came_from.size)
+    invariant used == slots[..at].count(each => came_from[each] is not none)
+    invariant rows.filter(position => came_from[position] is not none) == kept[..used]
+    invariant every row in 0..at {
+      if came_from[slots[row]] is none { rows[row] == slots[row] }
+    }
+
     invariant every row, position in rows {
       if came_from[position] is none { position == slots[row] } else { kept[..used].has(position) }
     }
@@ -82,6 +131,10 @@ fn fill_slots(slots: [Size], kept: [Size], came_from: [Size?]) -> List<Size> {
 // Turns each new position's old one into each old position's new one.
 fn inverse(came_from: [Size?], old_size: Size) -> List<Size?> {
   claim result.size == old_size
+  claim every origin in came_from {
+    if origin is some(was) { was < old_size and result[was] is not none }
+  }
+
   claim every was, now in result {
     if now is some(position) { position < came_from.size and came_from[position] == was }
   }

@@ -32,3 +32,91 @@ proof fn moving_adds_no_repeats(rows: [Size], moved_to: [Size?], came_from: [Siz
     moving_adds_no_repeats(rows[..rows.size - 1], moved_to, came_from)
   }
 }
+
+// Whether `came_from` and `moved_to` link just those positions of two lists that have the same id.
+spec fn is_matching(came_from: [Size?], moved_to: [Size?], before: [Id], after: [Id]) -> Bool {
+  came_from.size == after.size
+    and moved_to.size == before.size
+    and (every position, origin in came_from {
+      match origin {
+        some(was) => was < before.size and before[was] == after[position]
+        none => not before.has(after[position])
+      }
+    })
+    and every was, now in moved_to {
+      match now {
+        some(position) => position < after.size and came_from[position] == was
+        none => not after.has(before[was])
+      }
+    }
+}
+
+// What `absorb` does to positions is what it claims about ids.
+proof fn edit_keeps_lap<Item: Owned + Copy>(
+  before: Source<Item>,
+  after: Source<Item>,
+  came_from: [Size?],
+  moved_to: [Size?],
+  rows: [Size],
+) {
+  require is_matching(came_from, moved_to, before.id_list(), after.id_list())
+  require after.order == before.order, has_no_repeats(rows, after.entries.size)
+  require after.place.position() == if before.place is :on(was) { moved_to[was] } else { none }
+  require rows.filter(position => came_from[position] is not none)
+    == before.waiting.items().filter_map(position => moved_to[position])
+  require if after.order is :shuffled(_) {
+    every position, origin in came_from { origin is not none or rows.has(position) }
+  }
+
+  require if after.order is not :listed {
+    after.waiting.items() == rows.filter(position => after.place != :on(position))
+  }
+
+  claim after.has_absorbed_edit(before)
+
+  moving_keeps_ids(before.waiting.items(), came_from, moved_to, before.id_list(), after.id_list())
+  old_entries_by_id(rows, came_from, moved_to, before.id_list(), after.id_list())
+  if after.order is not :listed {
+    prove every position in rows { after.place != :on(position) }
+    filter_all(rows, position => after.place != :on(position))
+    prove every position in rows { after.waiting_ids().has(after.id_list()[position]) }
+  }
+}
+
+// Moving rows to their new positions keeps the ids that are still in the list, in order.
+proof fn moving_keeps_ids(
+  rows: [Size],
+  came_from: [Size?],
+  moved_to: [Size?],
+  before: [Id],
+  after: [Id],
+) {
+  require is_matching(came_from, moved_to, before, after)
+  require every position in rows { position < before.size }
+
+  claim rows.filter_map(position => moved_to[position]).map(position => after[position])
+    == rows.map(position => before[position]).filter(id => after.has(id))
+
+  if rows.size > 0 {
+    moving_keeps_ids(rows[..rows.size - 1], came_from, moved_to, before, after)
+  }
+}
+
+// The rows that came from the old list are those whose ids it had.
+proof fn old_entries_by_id(
+  rows: [Size],
+  came_from: [Size?],
+  moved_to: [Size?],
+  before: [Id],
+  after: [Id],
+) {
+  require is_matching(came_from, moved_to, before, after)
+  require every position in rows { position < after.size }
+
+  claim rows.filter(position => came_from[position] is not none).map(position => after[position])
+    == rows.map(position => after[position]).filter(id => before.has(id))
+
+  if rows.size > 0 {
+    old_entries_by_id(rows[..rows.size - 1], came_from, moved_to, before, after)
+  }
+}

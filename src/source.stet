@@ -211,6 +211,10 @@ fn Source.restart_at(edit self, place: Place, order: Order) {
 fn still_to_play(rows: [Size], place: Place, order: Order, size: Size) -> Deque<Size> {
   proved require has_no_repeats(rows, size)
 
+  claim if order is not :listed {
+    result.items() == rows.filter(position => place != :on(position))
+  }
+
   Deque.of(
     if order is :listed {
       positions(place.following(), size)
@@ -223,7 +227,8 @@ fn still_to_play(rows: [Size], place: Place, order: Order, size: Size) -> Deque<
 fn Source.ids(self) -> List<Id> { @entries.map(each => each.id) }
 
 fn positions_by_id<Item: Owned + Copy>(entries: [Entry<Item>]) -> Map<Id, Size> {
-  claim every _, position in result { position < entries.size }
+  claim every id, position in result { position < entries.size and entries[position].id == id }
+  claim every each in entries { result.has(each.id) }
 
   var position_of = Map<Id, Size>()
   for position, each in entries { position_of[each.id] = position }
@@ -240,6 +245,17 @@ pub spec fn Source.position_at(self, row: Int) -> Int {
 // Returns the entries that this lap has yet to play, in the order that it will.
 pub spec fn Source.rest_of_lap(self) -> [Entry<Item>] {
   @waiting.items().map(position => @entries[position])
+}
+
+pub spec fn Source.id_list(self) -> [Id] { @entries.map(each => each.id) }
+
+pub spec fn Source.waiting_ids(self) -> [Id] {
+  @waiting.items().map(position => @id_list()[position])
+}
+
+// Returns the id of the entry that playback is on.
+pub spec fn Source.playing_id(self) -> Id? {
+  if @place is :on(position) { @entries[position].id } else { none }
 }
 
 // Whether every entry is waiting, apart from the one that playback is on.
