@@ -44,6 +44,9 @@ pub type PlayQueue<Item: Owned + Copy> {
 }
   // A new entry's id is never one that the source already has.
   claim every each in @source.entries { each.origin is :source and each.id < @maker.next_id }
+  claim every each in @queued.items() { each.origin is :queued }
+  // Each play of a source entry that's remembered can be undone.
+  claim @source.step_count() == @played.count(each => each.origin is :source)
 
   // Nothing else changes the history or the current entry: not shuffle, repeat, a drag or an edit.
   claim every pub method except [next, finish, previous, skip_to, play_source, trim_history] {
@@ -415,7 +418,7 @@ spec fn items_of<Item: Owned + Copy>(entries: [Entry<Item>]) -> [Item] {
 pub spec fn PlayQueue.rows(self) -> [Entry<Item>] { @queued.items() + @source.rest_of_lap() }
 
 // Whether this row of `before` is now current, what was current has joined the history, and no
-// other hand-queued item has gone.
+// other hand-queued item has gone. The lap has moved on only if the row was one of the source's.
 spec fn PlayQueue.has_played_row(self, before: PlayQueue<Item>, row: Int) -> Bool {
   queued = before.queued.items()
   row >= 0
@@ -423,4 +426,10 @@ spec fn PlayQueue.has_played_row(self, before: PlayQueue<Item>, row: Int) -> Boo
     and identical(@history(), before.played)
     and identical(@current(), before.entry_at(row))
     and identical(@queued.items(), if row < queued.size { queued.without(row) } else { queued })
+    and if row < queued.size {
+      identical(@source, before.source)
+    } else {
+      @source.has_played_row(before.source, row - queued.size)
+        and @source.playing_id() == @current()?.id
+    }
 }

@@ -13,12 +13,19 @@ type Step {
   // That lap, if the step ran past the end of it.
   ended: EndedLap?,
 }
+  claim @taken.all_distinct(id => id)
+  claim if @on is some(id) { not @was_at_start and not @taken.has(id) }
+  claim if @ended is some(lap) {
+    (@on else lap.newest) <= lap.newest and every id in @taken { id <= lap.newest }
+  }
 
 // Any entry whose id is above `newest` was added after the lap ended.
 type EndedLap { order: Order, newest: Id }
 
 // Records a step that's about to take this lap's first `taken` rows.
 fn Source.record_step(edit self, taken: Size, ends_lap: Bool) {
+  claim @has_recorded_step(old self, taken, ends_lap)
+
   step = Step {
     on: @place.position().map(position => @entries[position].id),
     following: @entries.get(@place.following())?.id,
@@ -37,6 +44,8 @@ fn Source.record_step(edit self, taken: Size, ends_lap: Bool) {
 
 // Undoes the latest play of a source entry.
 pub fn Source.rewind(edit self) {
+  proved require @step_count() > 0
+
   step = @steps.pop() else panic("each source entry that played has a step")
   position_of = positions_by_id(@entries)
   place = step.place_before(position_of)
@@ -89,4 +98,37 @@ fn Step.place_before(self, position_of: Map<Id, Size>) -> Place? {
   if @was_at_start { return :before(0) }
   if @on is some(id) and position_of.get(id) is some(position) { return :on(position) }
   :before(try position_of.get(try @following))
+}
+
+pub spec fn Source.step_count(self) -> Int { @steps.size }
+
+// Whether this has one more step than `before`, which says how to get back there after taking its
+// first `taken` rows.
+spec fn Source.has_recorded_step(self, before: Source<Item>, taken: Int, ends_lap: Bool) -> Bool {
+  step = @steps.last() else return false
+  identical(@steps, before.steps + [step])
+    and @steps_since_restart == before.steps_since_restart + 1
+    and step.on == before.playing_id()
+    and 0 <= taken <= before.waiting.size
+    and step.taken == before.waiting_ids()[..taken]
+    and match step.ended {
+      none => not ends_lap or before.entries.is_empty()
+      some(lap) => ends_lap
+        and lap.order == before.order
+        and before.id_list().has(lap.newest)
+        and every id in before.id_list() { id <= lap.newest }
+    }
+}
+
+// Whether this is `before` after it played an upcoming row. That row and those ahead of it leave
+// the lap, and a step remembers them.
+pub spec fn Source.has_played_row(self, before: Source<Item>, row: Int) -> Bool {
+  is_in_lap = row < before.waiting.size
+  row >= 0
+    and identical(@entries, before.entries)
+    and @has_recorded_step(before, min(row + 1, before.waiting.size), not is_in_lap)
+    and (@order is :shuffled(_)) == (before.order is :shuffled(_))
+    and if is_in_lap {
+      @order == before.order and @waiting_ids() == before.waiting_ids()[row + 1..]
+    }
 }

@@ -98,8 +98,8 @@ fn Source.is_endless(self, repeats: Bool) -> Bool { repeats and not @entries.is_
 pub fn Source.play_row(edit self, row: Int) -> Entry<Item> {
   require @has_row(row, repeats: true)
 
-  claim identical(@entries, old @entries)
-  claim identical(result, @entries[(old self).position_at(row)])
+  claim @has_played_row(old self, row)
+  claim identical(result, @entries[(old self).position_at(row)]) and @playing_id() == result.id
   claim if row < old @waiting.size { @waiting.size == old @waiting.size - row - 1 }
   claim if row == 0 {
     every later: Size { @position_at(later) == (old self).position_at(later + 1) }
