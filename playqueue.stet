@@ -157,6 +157,12 @@ pub fn PlayQueue.previous(edit self) -> ignorable Bool {
     },
   )
 
+  claim if result and (old self).current()?.origin == :source {
+    @source.has_rewound(old @source)
+  } else {
+    identical(@source, old @source)
+  }
+
   if @played.size < 2 { return false }
   left = @played.remove(@played.size - 1)
   match left.origin {

@@ -42,16 +42,12 @@ pub spec fn Source.has_absorbed_edit(self, before: Source<Item>) -> Bool {
   old_ids = before.id_list()
   ids = @id_list()
 
-  // Playback stays on its entry, unless that was removed.
-  stays = @playing_id()
-    == if before.playing_id() is some(id) and ids.has(id) { some(id) } else { none }
-
   // Of the entries that are in both lists, the same ones are waiting, and in the same order.
   keeps_lap =
     @waiting_ids().filter(id => old_ids.has(id)) == before.waiting_ids().filter(id => ids.has(id))
   takes_in_new = every id in ids { old_ids.has(id) or @waiting_ids().has(id) }
 
-  @order == before.order and stays and match @order {
+  @order == before.order and @is_on_or_has_lost(before.playing_id()) and match @order {
     :listed => true
     :rearranged => keeps_lap
     :shuffled(_) => keeps_lap and takes_in_new

@@ -120,3 +120,35 @@ proof fn old_entries_by_id(
     old_entries_by_id(rows[..rows.size - 1], came_from, moved_to, before, after)
   }
 }
+
+// A filter of positions can be stated as a filter of their ids.
+proof fn filter_by_id(
+  rows: [Size],
+  ids: [Id],
+  by_position: fn(Size) -> Bool,
+  by_id: fn(Id) -> Bool,
+) {
+  require every position in rows { position < ids.size }
+  require every position in rows { by_position(position) == by_id(ids[position]) }
+
+  claim ids_at(rows.filter(by_position), ids) == ids_at(rows, ids).filter(by_id)
+
+  if rows.size > 0 { filter_by_id(rows[..rows.size - 1], ids, by_position, by_id) }
+}
+
+// Looking ids up finds those that are still in the list, in order.
+proof fn locating_keeps_ids(wanted: [Id], position_of: Map<Id, Size>, ids: [Id]) {
+  require wanted.all_distinct(id => id)
+  require every id, position in position_of { position < ids.size and ids[position] == id }
+  require every id in ids { position_of.has(id) }
+
+  spec found = wanted.filter_map(id => position_of.get(id))
+
+  claim has_no_repeats(found, ids.size)
+  claim every position in found { wanted.has(ids[position]) }
+  claim ids_at(found, ids) == wanted.filter(id => ids.has(id))
+
+  if wanted.size > 0 {
+    locating_keeps_ids(wanted[..wanted.size - 1], position_of, ids)
+  }
+}

@@ -46,6 +46,8 @@ fn Source.record_step(edit self, taken: Size, ends_lap: Bool) {
 pub fn Source.rewind(edit self) {
   proved require @step_count() > 0
 
+  claim @has_rewound(old self)
+
   step = @steps.pop() else panic("each source entry that played has a step")
   position_of = positions_by_id(@entries)
   place = step.place_before(position_of)
@@ -56,6 +58,7 @@ pub fn Source.rewind(edit self) {
 
   @steps_since_restart -= 1
   returned = step.taken.filter_map(id => position_of.get(id))
+  proof locating_keeps_ids(step.taken, position_of, @id_list())
   match step.ended {
     some(lap) => @reopen(lap, returned, place)
     none => @put_back(returned, place)
@@ -65,27 +68,60 @@ pub fn Source.rewind(edit self) {
 // Goes back to a place in this lap, and returns some positions to its front. If that place has
 // gone, playback stays just before the entry that it was on.
 fn Source.put_back(edit self, returned: [Size], place: Place?) {
-  proved require every position in returned { position < @entries.size }
+  proved require has_no_repeats(returned, @entries.size)
   proved require if place is some(there) { there.is_within(@entries.size) }
 
+  claim @place.position() == place?.position()
+  claim if @order is not :listed {
+    @waiting_ids() == @put_in_front(ids_at(returned, @id_list()), (old self).waiting_ids())
+  }
+
   @place = place else :before(@place.position() else @place.following())
-  rows = Set.of(returned + @waiting.into_list()).keys()
+  is_returned = Set.of(returned)
+  rows = returned + @waiting.into_list().filter(position => not is_returned.has(position))
   @waiting = still_to_play(rows, @place, @order, @entries.size)
+
+  spec before = (old self).waiting.items()
+  spec returned_ids = ids_at(returned, @id_list())
+  spec playing = @playing_id()
+  proof filter_by_id(
+    before,
+    @id_list(),
+    position => not is_returned.has(position),
+    id => not returned_ids.has(id),
+  )
+  proof filter_by_id(rows, @id_list(), position => @place != :on(position), id => playing != id)
 }
 
 // Goes back to a place in a lap that had ended, or to its end if that place has gone. After the
 // returned positions, all that's left to play is the entries that would have joined it since.
 fn Source.reopen(edit self, lap: EndedLap, returned: [Size], place: Place?) {
-  proved require every position in returned { position < @entries.size }
+  proved require has_no_repeats(returned, @entries.size)
+  proved require every position in returned {
+    @entries[position].id <= lap.newest and place != some(Place.on(position))
+  }
+
   proved require if place is some(there) { there.is_within(@entries.size) }
+  proved require if place is some(:on(position)) { @entries[position].id <= lap.newest }
+
+  claim @place.position() == place?.position()
+  claim @has_reopened(lap, ids_at(returned, @id_list()))
 
   added = lap.order.lap(@ids()).filter(position => @entries[position].id > lap.newest)
   last_known = @entries.find_last_where(each => each.id <= lap.newest)
   @place = place else :before(if last_known is some(position) { position + 1 } else { 0 })
   @order = lap.order
   reached = if @order is :shuffled(_) { 0 } else { @place.first_ahead(returned) }
-  rows = Set.of(returned + added.filter(position => position >= reached)).keys()
+  rows = returned + added.filter(position => position >= reached)
   @waiting = still_to_play(rows, @place, @order, @entries.size)
+
+  proof filter_all(rows, position => @place != :on(position))
+  prove every position, id in @id_list() { id <= lap.newest or added.has(position) }
+  prove if @order is :shuffled(_) {
+    every position in added { @waiting.items().has(position) }
+  }
+
+  prove every position in @waiting.items() { @waiting_ids().has(@id_list()[position]) }
 }
 
 pub fn Source.keep_last_steps(edit self, count: Size) {
@@ -131,4 +167,45 @@ pub spec fn Source.has_played_row(self, before: Source<Item>, row: Int) -> Bool 
     and if is_in_lap {
       @order == before.order and @waiting_ids() == before.waiting_ids()[row + 1..]
     }
+}
+
+// Whether this is `before` with its latest step undone.
+pub spec fn Source.has_rewound(self, before: Source<Item>) -> Bool {
+  step = before.steps.last() else return false
+  is_abandoned = before.steps_since_restart == 0
+
+  // A step's rows come back if they're still in the list. If its lap was abandoned, the entry that
+  // playback was on does instead.
+  returned = if is_abandoned {
+    if before.playing_id() is some(id) { [id] } else { [] }
+  } else {
+    step.taken.filter(id => @id_list().has(id))
+  }
+
+  identical(@entries, before.entries)
+    and identical(@steps + [step], before.steps)
+    and @steps_since_restart == max(before.steps_since_restart - 1, 0)
+    and @is_on_or_has_lost(step.on)
+    and if not is_abandoned and step.ended is some(lap) {
+      @has_reopened(lap, returned)
+    } else {
+      @order == before.order
+        and (@order is :listed or @waiting_ids() == @put_in_front(returned, before.waiting_ids()))
+    }
+}
+
+// Returns the returned ids and then the others in their order, apart from the one that's playing.
+spec fn Source.put_in_front(self, returned: [Id], waiting: [Id]) -> [Id] {
+  (returned + waiting.filter(id => not returned.has(id))).filter(id => @playing_id() != id)
+}
+
+// Whether all that's left of a lap is the returned ids, and then entries that it never had. Under
+// shuffle that's all of those.
+spec fn Source.has_reopened(self, lap: EndedLap, returned: [Id]) -> Bool {
+  @order == lap.order
+    and (@order is :listed
+      or returned.is_prefix_of(@waiting_ids())
+        and every id in @waiting_ids()[returned.size..] { id > lap.newest })
+    and (@order is not :shuffled(_)
+      or every id in @id_list() { id <= lap.newest or @waiting_ids().has(id) })
 }

@@ -148,7 +148,8 @@ fn Source.take_row(edit self, row: Size) -> Size {
 
 fn Source.play_waiting(edit self, row: Size) -> Entry<Item> {
   claim identical(@entries, old @entries) and @waiting.size == old @waiting.size - row - 1
-  claim identical(result, @entries[(old self).position_at(row)])
+  claim identical(result, @entries[(old self).position_at(row)]) and @playing_id() == result.id
+  claim @waiting_ids() == (old self).waiting_ids()[row + 1..]
   claim every later: Size {
     @position_at(later) == (old self).position_at(later + row + 1)
   }
@@ -249,13 +250,22 @@ pub spec fn Source.rest_of_lap(self) -> [Entry<Item>] {
 
 pub spec fn Source.id_list(self) -> [Id] { @entries.map(each => each.id) }
 
-pub spec fn Source.waiting_ids(self) -> [Id] {
-  @waiting.items().map(position => @id_list()[position])
+pub spec fn Source.waiting_ids(self) -> [Id] { ids_at(@waiting.items(), @id_list()) }
+
+spec fn ids_at(rows: [Size], ids: [Id]) -> [Id] {
+  require every position in rows { position < ids.size }
+
+  rows.map(position => ids[position])
 }
 
 // Returns the id of the entry that playback is on.
 pub spec fn Source.playing_id(self) -> Id? {
   if @place is :on(position) { @entries[position].id } else { none }
+}
+
+// Whether playback is on this entry if it's in the list, and otherwise on none.
+spec fn Source.is_on_or_has_lost(self, entry: Id?) -> Bool {
+  @playing_id() == if entry is some(id) and @id_list().has(id) { entry } else { none }
 }
 
 // Whether every entry is waiting, apart from the one that playback is on.
