@@ -74,6 +74,15 @@ pub type PlayQueue<Item: Owned + Copy> {
     switch_source,
   ] { identical(@source_entries(), (old self).source_entries()) }
 
+  // Nothing else moves playback to another entry of the source.
+  claim every pub method except [next, finish, previous, skip_to, play_source] {
+    @source.is_on_or_has_lost(old @source.playing_id())
+  }
+
+  // Nothing else changes a mode.
+  claim every pub method except [set_repeat] { @repeat == old @repeat }
+  claim every pub method except [shuffle, unshuffle] { @is_shuffled() == (old self).is_shuffled() }
+
 // Nothing is current until the first call of `next`.
 pub fn PlayQueue.new(items: [Item]) -> PlayQueue<Item> {
   claim identical(items_of(result.source_entries()), items)
@@ -114,7 +123,7 @@ pub fn PlayQueue.remaining(self) -> Size {
 // Returns the source in its own order, whether or not shuffle is on.
 pub fn PlayQueue.source_entries(self) -> [Entry<Item>] { @source.entries }
 
-pub fn PlayQueue.is_shuffled(self) -> Bool { @source.order is :shuffled(_) }
+pub fn PlayQueue.is_shuffled(self) -> Bool { @source.order.is_shuffled() }
 
 // Plays the first upcoming entry. If there isn't one, it returns false and changes nothing.
 pub fn PlayQueue.next(edit self) -> ignorable Bool {
@@ -189,6 +198,8 @@ pub fn PlayQueue.play_source(edit self, position: Int) fails Refusal {
 
   claim if succeeds {
     identical(@played, old @played + [@source_entries()[position]])
+      and @source.playing_id() == @source_entries()[position].id
+      and @source.has_begun_lap()
   } else {
     identical(self, old self)
   }
@@ -201,6 +212,7 @@ pub fn PlayQueue.play_source(edit self, position: Int) fails Refusal {
 pub fn PlayQueue.play_next(edit self, take item: Item) {
   claim @queued.size > 0 and identical(@queued.items()[0].item, old item)
   claim identical(@queued.items()[1..], old @queued.items())
+  claim identical(@source, old @source)
 
   @queued.push_front(@maker.make(:queued, item))
 }
@@ -210,6 +222,7 @@ pub fn PlayQueue.add_to_queue(edit self, take item: Item) {
   claim @queued.items().last() is some(added)
     and identical(added.item, old item)
     and identical(@queued.items(), old @queued.items() + [added])
+  claim identical(@source, old @source)
 
   @queued.push_back(@maker.make(:queued, item))
 }
@@ -272,18 +285,29 @@ pub fn PlayQueue.remove(edit self, row: Int) fails Refusal {
   if row < @queued.size { @queued.remove(row) } else { @source.remove_row(row - @queued.size) }
 }
 
-pub fn PlayQueue.set_repeat(edit self, repeat: Repeat) { @repeat = repeat }
+pub fn PlayQueue.set_repeat(edit self, repeat: Repeat) {
+  claim @repeat == repeat and identical(@source, old @source)
+
+  @repeat = repeat
+}
 
 // Begins a shuffled lap, in which the latest source entry to play has had its turn. If shuffle is
 // already on, it shuffles again. Pass a fresh random number, which decides the later laps too.
 pub fn PlayQueue.shuffle(edit self, random_number: i128) {
   claim @is_shuffled() and @source.has_whole_lap_ahead()
+  claim @source.order == lap_order.shuffle_from(random_number) and @source.has_begun_lap()
 
   @source.restart(lap_order.shuffle_from(random_number))
 }
 
 // Carries on in the source's order, after the latest source entry to play.
 pub fn PlayQueue.unshuffle(edit self) {
+  claim if (old self).is_shuffled() {
+    @source.order is :listed and @source.has_begun_lap()
+  } else {
+    identical(self, old self)
+  }
+
   if @is_shuffled() { @source.restart(:listed) }
 }
 
@@ -368,6 +392,8 @@ pub fn PlayQueue.update_source<Item: Key + Owned + Copy>(edit self, items: [Item
 // Switches to another list, which plays from its start after the hand-queued items.
 pub fn PlayQueue.switch_source(edit self, items: [Item]) {
   claim identical(items_of(@source.entries), items)
+  claim @source.playing_id() is none and @source.has_begun_lap()
+  claim if not @is_shuffled() { identical(@source.rest_of_lap(), @source.entries) }
 
   @source.absorb(@maker.make_all(items))
   @source.restart(@source.order.next())

@@ -7,6 +7,7 @@ pub fn Source.absorb(edit self, take entries: List<Entry<Item>>) {
   proved require entries.all_distinct(each => each.id)
 
   claim identical(@entries, old entries) and @has_absorbed_edit(old self)
+  claim if every id in @id_list() { not (old self).id_list().has(id) } { @place == :before(0) }
 
   old_position_of = positions_by_id(@entries)
   came_from = entries.map(each => old_position_of.get(each.id))
@@ -146,10 +147,23 @@ fn inverse(came_from: [Size?], old_size: Size) -> List<Size?> {
 // Finds an old gap in the edited list, as the first one that leaves the most entries on the side
 // where they were. Following a neighbor instead would go wrong whenever that neighbor was moved.
 fn closest_gap(came_from: [Size?], old_gap: Size) -> Size {
-  claim result <= came_from.size
+  claim result <= came_from.size and (result == 0 or came_from[result - 1] is not none)
+  claim every gap in 0..result {
+    balance(came_from[..gap], old_gap) < balance(came_from[..result], old_gap)
+  }
+
+  claim every gap in result..=came_from.size {
+    balance(came_from[..gap], old_gap) <= balance(came_from[..result], old_gap)
+  }
 
   var best: Size = 0, best_score = 0, score = 0
   for position, origin in came_from {
+    invariant best <= position and score == balance(came_from[..position], old_gap)
+    invariant best == 0 or came_from[best - 1] is not none
+    invariant best_score == balance(came_from[..best], old_gap)
+    invariant every gap in 0..best { balance(came_from[..gap], old_gap) < best_score }
+    invariant every gap in best..=position { balance(came_from[..gap], old_gap) <= best_score }
+
     was = origin else continue
     score += if was < old_gap { 1 } else { -1 }
     if score > best_score {
@@ -159,4 +173,10 @@ fn closest_gap(came_from: [Size?], old_gap: Size) -> Size {
   }
 
   best
+}
+
+// Returns how many more of these entries were before the old gap than were after it.
+spec fn balance(came_from: [Size?], old_gap: Int) -> Int {
+  came_from.count(origin => origin is some(was) and was < old_gap)
+    - came_from.count(origin => origin is some(was) and was >= old_gap)
 }

@@ -7,6 +7,8 @@ import ./entry { Id }
 // A rearranged lap began in the list's order, and then had a row dragged or removed.
 pub type Order = listed | rearranged | shuffled(seed: u64)
 
+pub fn Order.is_shuffled(self) -> Bool { self is :shuffled(_) }
+
 // Mixes a caller's random number, so that numbers that are close together don't share their laps.
 pub fn shuffle_from(number: i128) -> Order {
   var rng = random.new(number)

@@ -96,6 +96,7 @@ fn Source.put_back(edit self, returned: [Size], place: Place?) {
 // Goes back to a place in a lap that had ended, or to its end if that place has gone. After the
 // returned positions, all that's left to play is the entries that would have joined it since.
 fn Source.reopen(edit self, lap: EndedLap, returned: [Size], place: Place?) {
+  proved require lap.order.is_shuffled() == @order.is_shuffled()
   proved require has_no_repeats(returned, @entries.size)
   proved require every position in returned {
     @entries[position].id <= lap.newest and place != some(Place.on(position))
@@ -125,6 +126,12 @@ fn Source.reopen(edit self, lap: EndedLap, returned: [Size], place: Place?) {
 }
 
 pub fn Source.keep_last_steps(edit self, count: Size) {
+  claim identical(self, Source {
+    ..old self,
+    steps: (old @steps)[old @steps.size - count..],
+    steps_since_restart: min(old @steps_since_restart, count),
+  })
+
   @steps.remove_range(0, @steps.size - count)
   @steps_since_restart = min(@steps_since_restart, count)
 }
@@ -137,6 +144,10 @@ fn Step.place_before(self, position_of: Map<Id, Size>) -> Place? {
 }
 
 pub spec fn Source.step_count(self) -> Int { @steps.size }
+
+pub spec fn Source.has_steps_of(self, other: Source<Item>) -> Bool {
+  identical(@steps, other.steps) and @steps_since_restart == other.steps_since_restart
+}
 
 // Whether this has one more step than `before`, which says how to get back there after taking its
 // first `taken` rows.
@@ -163,7 +174,6 @@ pub spec fn Source.has_played_row(self, before: Source<Item>, row: Int) -> Bool 
   row >= 0
     and identical(@entries, before.entries)
     and @has_recorded_step(before, min(row + 1, before.waiting.size), not is_in_lap)
-    and (@order is :shuffled(_)) == (before.order is :shuffled(_))
     and if is_in_lap {
       @order == before.order and @waiting_ids() == before.waiting_ids()[row + 1..]
     }

@@ -62,6 +62,17 @@ pub type Source<Item: Owned + Copy> {
       and every row, position in @waiting.items() { position == @place.following() + row }
   }
 
+  // The laps that Previous can reopen are shuffled if this one is.
+  claim @steps_since_restart <= @steps.size
+    and every at in @steps.size - @steps_since_restart..@steps.size {
+      if @steps[at].ended is some(lap) { lap.order.is_shuffled() == @order.is_shuffled() }
+    }
+
+  // Nothing else changes what Previous will undo.
+  claim every pub method except [play_row, play_position, restart, rewind, keep_last_steps] {
+    @has_steps_of(old self)
+  }
+
 pub fn Source.new(take entries: List<Entry<Item>>) -> Source<Item> {
   proved require entries.all_distinct(each => each.id)
 
@@ -119,6 +130,10 @@ pub fn Source.play_row(edit self, row: Int) -> Entry<Item> {
 // Plays the entry at a position, and begins a lap from there.
 pub fn Source.play_position(edit self, position: Size) -> Entry<Item> {
   require position < @entries.size
+
+  claim @has_begun_lap() and @playing_id() == @entries[position].id
+  claim identical(@steps[..@steps.size - 1], old @steps)
+    and @steps.last()?.on == (old self).playing_id()
 
   @record_step(taken: 0, ends_lap: false)
   @restart_at(:on(position), @order.next())
@@ -193,7 +208,10 @@ fn Source.later_lap(self, skipped: Int) -> List<Size> {
 // Begins a lap from where playback is. A shuffled one has every other entry, and a listed one has
 // the entries that follow.
 pub fn Source.restart(edit self, order: Order) {
-  claim if order is :shuffled(_) { @has_whole_lap_ahead() }
+  proved require order is not :rearranged
+
+  claim @order == order and @has_begun_lap()
+  claim @place == old @place and identical(@steps, old @steps)
 
   @restart_at(@place, order)
 }
@@ -264,8 +282,14 @@ pub spec fn Source.playing_id(self) -> Id? {
 }
 
 // Whether playback is on this entry if it's in the list, and otherwise on none.
-spec fn Source.is_on_or_has_lost(self, entry: Id?) -> Bool {
+pub spec fn Source.is_on_or_has_lost(self, entry: Id?) -> Bool {
   @playing_id() == if entry is some(id) and @id_list().has(id) { entry } else { none }
+}
+
+// Whether a lap has just begun from where playback is, and none of it has been played or changed.
+pub spec fn Source.has_begun_lap(self) -> Bool {
+  @steps_since_restart == 0
+    and (@order is :listed or @order.is_shuffled() and @has_whole_lap_ahead())
 }
 
 // Whether every entry is waiting, apart from the one that playback is on.
