@@ -6,6 +6,8 @@
 
 pub module
 
+part src/laws
+
 import ./src/entry { EntryMaker }
 import ./src/lap_order
 import ./src/matching
@@ -78,6 +80,9 @@ pub type PlayQueue<Item: Owned + Copy> {
   claim every pub method except [next, finish, previous, skip_to, play_source] {
     @source.is_on_or_has_lost(old @source.playing_id())
   }
+
+  // An id is never used again.
+  claim every pub method { @maker.next_id >= old @maker.next_id }
 
   // Nothing else changes a mode.
   claim every pub method except [set_repeat] { @repeat == old @repeat }
@@ -156,7 +161,7 @@ pub fn PlayQueue.finish(edit self) -> Bool {
 // or to its lap. If the history is empty, it returns false and changes nothing.
 pub fn PlayQueue.previous(edit self) -> ignorable Bool {
   claim result == ((old self).history().size > 0)
-  claim if result { identical(@played, (old self).history()) } else { identical(self, old self) }
+  claim if result { @has_gone_back(old self) } else { identical(self, old self) }
   claim identical(
     @queued.items(),
     if result and (old self).current() is some(was) and was.origin is :queued {
@@ -165,12 +170,6 @@ pub fn PlayQueue.previous(edit self) -> ignorable Bool {
       old @queued.items()
     },
   )
-
-  claim if result and (old self).current()?.origin == :source {
-    @source.has_rewound(old @source)
-  } else {
-    identical(@source, old @source)
-  }
 
   if @played.size < 2 { return false }
   left = @played.remove(@played.size - 1)
@@ -317,7 +316,7 @@ pub fn PlayQueue.insert_source(edit self, position: Int, items: [Item]) fails Re
   spec before = old @source.entries
 
   claim succeeds == (0 <= position <= before.size)
-  claim if succeeds { @source.has_absorbed_edit(old @source) } else { identical(self, old self) }
+  claim if succeeds { @is_edit_of(old self) } else { identical(self, old self) }
   claim if succeeds {
     @source.entries.size == before.size + items.size
       and identical(@source.entries[..position], before[..position])
@@ -336,7 +335,7 @@ pub fn PlayQueue.remove_source(edit self, position: Int) fails Refusal {
   spec before = old @source.entries
 
   claim succeeds == (0 <= position < before.size)
-  claim if succeeds { @source.has_absorbed_edit(old @source) } else { identical(self, old self) }
+  claim if succeeds { @is_edit_of(old self) } else { identical(self, old self) }
   claim if succeeds { identical(@source.entries, before.without(position)) }
 
   @check_position(position)
@@ -348,7 +347,7 @@ pub fn PlayQueue.move_source(edit self, from: Int, to: Int) fails Refusal {
   spec before = old @source.entries
 
   claim succeeds == (min(from, to) >= 0 and max(from, to) < before.size)
-  claim if succeeds { @source.has_absorbed_edit(old @source) } else { identical(self, old self) }
+  claim if succeeds { @is_edit_of(old self) } else { identical(self, old self) }
   claim if succeeds {
     @source.entries.size == before.size
       and identical(@source.entries[to], before[from])
@@ -366,7 +365,7 @@ pub fn PlayQueue.move_source(edit self, from: Int, to: Int) fails Refusal {
 // Takes a new version of the same list, and works out what was added, removed and moved.
 pub fn PlayQueue.update_source<Item: Key + Owned + Copy>(edit self, items: [Item]) {
   claim items_of(@source.entries) == items
-  claim @source.has_absorbed_edit(old @source)
+  claim @is_edit_of(old self)
 
   indexes = matching.old_indexes(@source.entries.map(each => each.item), items)
   var entries = List<Entry<Item>>()
@@ -448,6 +447,28 @@ spec fn items_of<Item: Owned + Copy>(entries: [Entry<Item>]) -> [Item] {
 
 // Returns the upcoming list as far as the end of this lap.
 pub spec fn PlayQueue.rows(self) -> [Entry<Item>] { @queued.items() + @source.rest_of_lap() }
+
+// Whether nothing has happened to the lap or the history of `before`, apart from edits. An entry
+// that's been added has an id that was never used.
+pub spec fn PlayQueue.is_edit_of(self, before: PlayQueue<Item>) -> Bool {
+  identical(@played, before.played)
+    and @source.has_absorbed_edit(before.source)
+    and @source.has_steps_of(before.source)
+    and @maker.next_id >= before.maker.next_id
+    and every id in @source.id_list() {
+      before.source.id_list().has(id) or id >= before.maker.next_id
+    }
+}
+
+// Whether the history of `before` is all that has played, and its current entry's play is undone.
+spec fn PlayQueue.has_gone_back(self, before: PlayQueue<Item>) -> Bool {
+  identical(@played, before.history())
+    and if before.current()?.origin == :source {
+      @source.has_rewound(before.source)
+    } else {
+      identical(@source, before.source)
+    }
+}
 
 // Whether this row of `before` is now current, what was current has joined the history, and no
 // other hand-queued item has gone. The lap has moved on only if the row was one of the source's.

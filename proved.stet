@@ -24,3 +24,49 @@ pub fn plays_as_listed(edit queue: PlayQueue<Text>, presses: Size) -> Bool {
   prove heard.size == listed.size
   heard == listed
 }
+
+pub type Action =
+  | insert(position: Int, items: List<Text>)
+  | remove(position: Int)
+  | move(from: Int, to: Int)
+  | update(items: List<Text>)
+  // Plays an upcoming row, in any lap, and later presses Previous to undo that.
+  | detour(row: Int, meanwhile: List<Action>)
+
+// However plays, edits and presses of Previous are mixed, going back leaves the lap as if only the
+// edits had happened. So it loses no entry, gives none a second turn, and keeps its order.
+pub fn detours_leave_only_edits(edit queue: PlayQueue<Text>, actions: [Action]) {
+  require queue.current() is not none
+
+  claim queue.is_edit_of(old queue)
+
+  proof queue.is_edit_of_itself()
+  for action in actions {
+    invariant queue.is_edit_of(old queue)
+
+    spec before = queue
+    act(edit queue, action) catch _ { continue }
+    proof playqueue.edits_add_up(old queue, before, queue)
+  }
+}
+
+fn act(edit queue: PlayQueue<Text>, action: Action) fails playqueue.Refusal {
+  require queue.current() is not none
+
+  claim if succeeds { queue.is_edit_of(old queue) } else { identical(queue, old queue) }
+
+  match action {
+    :insert(position, items) => queue.insert_source(position, items)
+    :remove(position) => queue.remove_source(position)
+    :move(from, to) => queue.move_source(from, to)
+    :update(items) => queue.update_source(items)
+    :detour(row, meanwhile) => {
+      queue.skip_to(row)
+      spec played = queue
+      detours_leave_only_edits(edit queue, meanwhile)
+      spec edited = queue
+      queue.previous()
+      proof playqueue.going_back_leaves_edit(old queue, row, played, edited, queue)
+    }
+  }
+}

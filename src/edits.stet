@@ -44,8 +44,7 @@ pub spec fn Source.has_absorbed_edit(self, before: Source<Item>) -> Bool {
   ids = @id_list()
 
   // Of the entries that are in both lists, the same ones are waiting, and in the same order.
-  keeps_lap =
-    @waiting_ids().filter(id => old_ids.has(id)) == before.waiting_ids().filter(id => ids.has(id))
+  keeps_lap = within(@waiting_ids(), old_ids) == within(before.waiting_ids(), ids)
   takes_in_new = every id in ids { old_ids.has(id) or @waiting_ids().has(id) }
 
   @order == before.order and @is_on_or_has_lost(before.playing_id()) and match @order {

@@ -152,3 +152,130 @@ proof fn locating_keeps_ids(wanted: [Id], position_of: Map<Id, Size>, ids: [Id])
     locating_keeps_ids(wanted[..wanted.size - 1], position_of, ids)
   }
 }
+
+// Two edits are one edit, if the second doesn't bring back an id that the first removed.
+pub proof fn edits_add_up<Item: Owned + Copy>(
+  first: Source<Item>,
+  second: Source<Item>,
+  third: Source<Item>,
+) {
+  require second.has_absorbed_edit(first), third.has_absorbed_edit(second)
+  require every id in first.id_list() { second.id_list().has(id) or not third.id_list().has(id) }
+
+  claim third.has_absorbed_edit(first)
+
+  if first.order is not :listed {
+    laps_add_up(
+      first.waiting_ids(),
+      second.waiting_ids(),
+      third.waiting_ids(),
+      first.id_list(),
+      second.id_list(),
+      third.id_list(),
+    )
+  }
+}
+
+proof fn laps_add_up(lap_1: [Id], lap_2: [Id], lap_3: [Id], ids_1: [Id], ids_2: [Id], ids_3: [Id]) {
+  require within(lap_2, ids_1) == within(lap_1, ids_2), within(lap_3, ids_2) == within(lap_2, ids_3)
+  require every id in ids_1 { ids_2.has(id) or not ids_3.has(id) }
+  require every id in lap_1 { ids_1.has(id) }
+  require every id in lap_3 { ids_3.has(id) }
+
+  claim within(lap_3, ids_1) == within(lap_1, ids_3)
+  claim every id in lap_2 { lap_3.has(id) or not ids_3.has(id) }
+
+  within_both(lap_3, ids_2, ids_1)
+  within_both(lap_2, ids_3, ids_1)
+  within_both(lap_1, ids_2, ids_3)
+  prove every id in lap_2 {
+    if ids_3.has(id) { within(lap_2, ids_3).has(id) }
+  }
+}
+
+proof fn within_both(lap: [Id], outer: [Id], inner: [Id]) {
+  claim within(within(lap, outer), inner) == within(within(lap, inner), outer)
+  claim if every id in lap { outer.has(id) or not inner.has(id) } {
+    within(within(lap, outer), inner) == within(lap, inner)
+  }
+
+  if lap.size > 0 { within_both(lap[..lap.size - 1], outer, inner) }
+}
+
+// Undoing a play after an edit leaves just the edit.
+pub proof fn rewinding_leaves_edit<Item: Owned + Copy>(
+  start: Source<Item>,
+  row: Int,
+  played: Source<Item>,
+  edited: Source<Item>,
+  rewound: Source<Item>,
+) {
+  require played.has_played_row(start, row), start.entries.size > 0
+  require edited.has_absorbed_edit(played), edited.has_steps_of(played)
+  require every id in edited.id_list() {
+    start.id_list().has(id) or every older in start.id_list() { older < id }
+  }
+
+  require rewound.has_rewound(edited)
+
+  claim rewound.has_absorbed_edit(start) and rewound.has_steps_of(start)
+
+  old_ids = start.id_list()
+  ids = edited.id_list()
+  lap = start.waiting_ids()
+  prove played.id_list() == old_ids and rewound.id_list() == ids
+  prove rewound.has_steps_of(start)
+  prove rewound.order == start.order and rewound.is_on_or_has_lost(start.playing_id())
+  if start.order is :listed { return }
+  prove every id in lap { old_ids.has(id) and start.playing_id() != id }
+  if row < start.waiting.size {
+    prove lap.all_distinct(id => id)
+    prove lap == lap[..row + 1] + played.waiting_ids()
+    returning_in_lap(
+      lap[..row + 1],
+      played.waiting_ids(),
+      edited.waiting_ids(),
+      old_ids,
+      ids,
+      rewound.playing_id(),
+    )
+    prove rewound.waiting_ids() == within(lap[..row + 1], ids) + edited.waiting_ids()
+  } else {
+    returned = within(lap, ids)
+    added = rewound.waiting_ids()[returned.size..]
+    prove rewound.waiting_ids() == returned + added
+    filter_all(returned, id => old_ids.has(id))
+    filter_none(added, id => old_ids.has(id))
+    filter_join(returned, added, id => old_ids.has(id))
+  }
+}
+
+proof fn returning_in_lap(
+  taken: [Id],
+  rest: [Id],
+  edited: [Id],
+  old_ids: [Id],
+  ids: [Id],
+  playing: Id?,
+) {
+  require (taken + rest).all_distinct(id => id)
+  require every id in taken + rest { old_ids.has(id) and playing != id }
+  require if playing is some(id) { old_ids.has(id) }
+  require within(edited, old_ids) == within(rest, ids)
+
+  spec returned = within(taken, ids)
+
+  claim (returned + edited.filter(id => not returned.has(id))).filter(id => playing != id)
+    == returned + edited
+  claim within(returned + edited, old_ids) == within(taken + rest, ids)
+
+  prove every id in edited {
+    if old_ids.has(id) { within(edited, old_ids).has(id) and rest.has(id) }
+  }
+
+  filter_all(edited, id => not returned.has(id))
+  filter_all(returned + edited, id => playing != id)
+  filter_all(returned, id => old_ids.has(id))
+  filter_join(returned, edited, id => old_ids.has(id))
+  filter_join(taken, rest, id => ids.has(id))
+}

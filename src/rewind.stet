@@ -189,7 +189,7 @@ pub spec fn Source.has_rewound(self, before: Source<Item>) -> Bool {
   returned = if is_abandoned {
     if before.playing_id() is some(id) { [id] } else { [] }
   } else {
-    step.taken.filter(id => @id_list().has(id))
+    within(step.taken, @id_list())
   }
 
   identical(@entries, before.entries)

@@ -276,6 +276,9 @@ spec fn ids_at(rows: [Size], ids: [Id]) -> [Id] {
   rows.map(position => ids[position])
 }
 
+// Returns those of a lap's ids that are in a list, in the lap's order.
+spec fn within(lap: [Id], ids: [Id]) -> [Id] { lap.filter(id => ids.has(id)) }
+
 // Returns the id of the entry that playback is on.
 pub spec fn Source.playing_id(self) -> Id? {
   if @place is :on(position) { @entries[position].id } else { none }

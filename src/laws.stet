@@ -1,0 +1,41 @@
+// Facts about several calls, for proved.stet.
+
+part of playqueue
+
+pub proof fn PlayQueue.is_edit_of_itself(self) { claim @is_edit_of(self) }
+
+pub proof fn edits_add_up<Item: Owned + Copy>(
+  first: PlayQueue<Item>,
+  second: PlayQueue<Item>,
+  third: PlayQueue<Item>,
+) {
+  require second.is_edit_of(first), third.is_edit_of(second)
+
+  claim third.is_edit_of(first)
+
+  source.edits_add_up(first.source, second.source, third.source)
+}
+
+pub proof fn going_back_leaves_edit<Item: Owned + Copy>(
+  start: PlayQueue<Item>,
+  row: Int,
+  played: PlayQueue<Item>,
+  edited: PlayQueue<Item>,
+  back: PlayQueue<Item>,
+) {
+  require start.entry_at(row) is not none, played.has_played_row(start, row)
+  require edited.is_edit_of(played), back.has_gone_back(edited)
+  require played.maker.next_id >= start.maker.next_id, back.maker.next_id >= edited.maker.next_id
+
+  claim back.is_edit_of(start)
+
+  if row >= start.queued.size {
+    source.rewinding_leaves_edit(
+      start.source,
+      row - start.queued.size,
+      played.source,
+      edited.source,
+      back.source,
+    )
+  }
+}
