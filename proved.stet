@@ -25,6 +25,25 @@ pub fn plays_as_listed(edit queue: PlayQueue<Text>, presses: Size) -> Bool {
   heard == listed
 }
 
+// Previous undoes Next, or a skip to any row of the source, in this lap and all the later ones.
+pub fn previous_undoes_play(edit queue: PlayQueue<Text>, row: Int) fails playqueue.Refusal {
+  require queue.current() is not none
+
+  claim if row == 0 or (old queue).entry_at(row)?.origin == :source {
+    every any_row: Size {
+      identical(queue.entry_at(any_row), (old queue).entry_at(any_row))
+    }
+  }
+
+  claim identical(queue.history(), (old queue).history())
+    and identical(queue.current(), (old queue).current())
+
+  if row != 0 { queue.skip_to(row) } else if not queue.next() { return }
+  spec played = queue
+  queue.previous()
+  proof playqueue.going_back_restores_rows(old queue, row, played, queue)
+}
+
 pub type Action =
   | insert(position: Int, items: List<Text>)
   | remove(position: Int)

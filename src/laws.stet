@@ -39,3 +39,20 @@ pub proof fn going_back_leaves_edit<Item: Owned + Copy>(
     )
   }
 }
+
+pub proof fn going_back_restores_rows<Item: Owned + Copy>(
+  start: PlayQueue<Item>,
+  row: Int,
+  played: PlayQueue<Item>,
+  back: PlayQueue<Item>,
+) {
+  require start.entry_at(row) is not none,
+    played.has_played_row(start, row),
+    back.has_gone_back(played)
+
+  claim back.source.plays_like(start.source)
+
+  if row >= start.queued.size {
+    source.rewinding_restores_lap(start.source, row - start.queued.size, played.source, back.source)
+  }
+}

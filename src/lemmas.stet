@@ -279,3 +279,37 @@ proof fn returning_in_lap(
   filter_join(returned, edited, id => old_ids.has(id))
   filter_join(taken, rest, id => ids.has(id))
 }
+
+// Whether two sources have all the same rows ahead.
+pub spec fn Source.plays_like(self, other: Source<Item>) -> Bool {
+  identical(@entries, other.entries)
+    and @order == other.order
+    and @waiting.items() == other.waiting.items()
+    and @place.position() == other.place.position()
+}
+
+pub proof fn rewinding_restores_lap<Item: Owned + Copy>(
+  start: Source<Item>,
+  row: Int,
+  played: Source<Item>,
+  rewound: Source<Item>,
+) {
+  require played.has_played_row(start, row), start.entries.size > 0, rewound.has_rewound(played)
+
+  claim rewound.plays_like(start)
+
+  ids = start.id_list()
+  rewinding_leaves_edit(start, row, played, played, rewound)
+  prove rewound.id_list() == ids
+  prove rewound.place.position() == start.place.position()
+  if start.order is :listed {
+    prove rewound.place == start.place
+  } else {
+    filter_all(start.waiting_ids(), id => ids.has(id))
+    filter_all(rewound.waiting_ids(), id => ids.has(id))
+    prove rewound.waiting_ids() == start.waiting_ids()
+    prove every at, position in start.waiting.items() {
+      ids[rewound.waiting.items()[at]] == ids[position]
+    }
+  }
+}

@@ -71,7 +71,7 @@ fn Source.put_back(edit self, returned: [Size], place: Place?) {
   proved require has_no_repeats(returned, @entries.size)
   proved require if place is some(there) { there.is_within(@entries.size) }
 
-  claim @place.position() == place?.position()
+  claim if place is some(there) { @place == there } else { @place is :before(_) }
   claim if @order is not :listed {
     @waiting_ids() == @put_in_front(ids_at(returned, @id_list()), (old self).waiting_ids())
   }
@@ -105,7 +105,7 @@ fn Source.reopen(edit self, lap: EndedLap, returned: [Size], place: Place?) {
   proved require if place is some(there) { there.is_within(@entries.size) }
   proved require if place is some(:on(position)) { @entries[position].id <= lap.newest }
 
-  claim @place.position() == place?.position()
+  claim if place is some(there) { @place == there } else { @is_past_end_of(lap) }
   claim @has_reopened(lap, ids_at(returned, @id_list()))
 
   added = lap.order.lap(@ids()).filter(position => @entries[position].id > lap.newest)
@@ -156,6 +156,8 @@ spec fn Source.has_recorded_step(self, before: Source<Item>, taken: Int, ends_la
   identical(@steps, before.steps + [step])
     and @steps_since_restart == before.steps_since_restart + 1
     and step.on == before.playing_id()
+    and step.following == before.id_list().get(before.place.following())
+    and step.was_at_start == (before.place == :before(0))
     and 0 <= taken <= before.waiting.size
     and step.taken == before.waiting_ids()[..taken]
     and match step.ended {
@@ -196,12 +198,30 @@ pub spec fn Source.has_rewound(self, before: Source<Item>) -> Bool {
     and identical(@steps + [step], before.steps)
     and @steps_since_restart == max(before.steps_since_restart - 1, 0)
     and @is_on_or_has_lost(step.on)
+    and (@playing_id() is not none or @is_in_gap_of(step, not is_abandoned))
     and if not is_abandoned and step.ended is some(lap) {
       @has_reopened(lap, returned)
     } else {
       @order == before.order
         and (@order is :listed or @waiting_ids() == @put_in_front(returned, before.waiting_ids()))
     }
+}
+
+// Whether playback is in the gap that a step left, as far as the entries that remain can show it.
+spec fn Source.is_in_gap_of(self, step: Step, can_reopen: Bool) -> Bool {
+  if step.was_at_start { return @place == :before(0) }
+  if step.following is some(id) and @id_list().has(id) {
+    return @id_list().get(@place.following()) == id
+  }
+
+  if can_reopen and step.ended is some(lap) { @is_past_end_of(lap) } else { true }
+}
+
+// Whether playback is in the gap just after the last entry that a lap had.
+spec fn Source.is_past_end_of(self, lap: EndedLap) -> Bool {
+  @place is :before(gap)
+    and (gap == 0 or @entries[gap - 1].id <= lap.newest)
+    and every position in gap..@entries.size { @entries[position].id > lap.newest }
 }
 
 // Returns the returned ids and then the others in their order, apart from the one that's playing.
