@@ -173,11 +173,15 @@ spec fn Source.has_recorded_step(self, before: Source<Item>, taken: Int, ends_la
 // the lap, and a step remembers them.
 pub spec fn Source.has_played_row(self, before: Source<Item>, row: Int) -> Bool {
   is_in_lap = row < before.waiting.size
+  beyond = row - before.waiting.size
+  size = before.entries.size
   row >= 0
     and identical(@entries, before.entries)
     and @has_recorded_step(before, min(row + 1, before.waiting.size), not is_in_lap)
     and if is_in_lap {
       @order == before.order and @waiting_ids() == before.waiting_ids()[row + 1..]
+    } else {
+      size > 0 and @waiting.items() == before.later_lap(beyond / size)[beyond % size + 1..]
     }
 }
 

@@ -164,6 +164,7 @@ fn Source.take_row(edit self, row: Size) -> Size {
 fn Source.play_waiting(edit self, row: Size) -> Entry<Item> {
   claim identical(@entries, old @entries) and @waiting.size == old @waiting.size - row - 1
   claim identical(result, @entries[(old self).position_at(row)]) and @playing_id() == result.id
+  claim @waiting.items() == (old @waiting.items())[row + 1..]
   claim @waiting_ids() == (old self).waiting_ids()[row + 1..]
   claim every later: Size {
     @position_at(later) == (old self).position_at(later + row + 1)
