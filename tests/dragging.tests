@@ -1,3 +1,4 @@
+import playqueue { Refusal }
 import ./letters { Letters, picture, playing, press_next, spelled }
 
 // Its picture is "[a]XYbcd".
@@ -62,4 +63,11 @@ test "a refused drag or removal changes nothing" {
   expect queue.drag(5, 2) fails :in_later_lap(5)
   expect queue.remove(6) fails :in_later_lap(6)
   expect picture(queue) == "[a]XYbcdabc"
+}
+
+test "a refusal says what was wrong" {
+  expect "{Refusal.no_such_row(5)}" == "the upcoming list has no row 5"
+  expect "{Refusal.no_such_position(-1)}" == "the source has no position -1"
+  expect "{Refusal.in_later_lap(6)}" == "row 6 can't be changed until its lap begins"
+  expect "{Refusal.behind_source}" == "a hand-queued item can't go behind an entry of the source"
 }

@@ -104,8 +104,10 @@ fn Listener.act(edit self, edit queue: Letters, action: Action, edit rng: random
     }
     :edit_source => {
       before = lap_ids(queue)
-      edit_source(edit queue, edit rng)
-      if @is_shuffled {
+      kind = edit_source(edit queue, edit rng)
+
+      // An unshuffled lap may follow entries that move, but no other edit disturbs it.
+      if @is_shuffled or kind is :insert | :remove {
         expect lap_ids(queue).filter(id => before.has(id))
           == before.filter(id => source_ids(queue).has(id))
       }
@@ -218,11 +220,12 @@ fn check_upcoming_plays(queue: Letters) {
   expect trial.current() == queue.current() and trial.upcoming(count) == rows
 }
 
-fn edit_source(edit queue: Letters, edit rng: random.Rng) {
+fn edit_source(edit queue: Letters, edit rng: random.Rng) -> Edit {
   var expected = items(queue.source_entries())
   position = rng.below(expected.size + 1)
   letters = List.filled_by(rng.below(7), _ => random_letter(edit rng))
-  match Edit.all[rng.below(Edit.all.size)] {
+  kind = Edit.all[rng.below(Edit.all.size)]
+  match kind {
     :insert => {
       expected.replace_range(position, position, copy letters.first_items(2))
       queue.insert_source(position, letters.first_items(2))
@@ -248,6 +251,7 @@ fn edit_source(edit queue: Letters, edit rng: random.Rng) {
   }
 
   expect items(queue.source_entries()) == expected
+  kind
 }
 
 fn random_letter(edit rng: random.Rng) -> Char { "abcde".char_list()[rng.below(5)] }
