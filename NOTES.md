@@ -24,6 +24,7 @@
 - A skip passes over source entries, but hand-queued items stay queued.
 - Previous returns a hand-queued item to the front of the queue, and a source entry to its lap, behind the hand-queued items. It also brings back what a skip passed over.
 - Going back to before a shuffle began makes that lap begin earlier. Going back into the lap before forgets any drags and removals in the one that's left. Entries that were added since the lap before ended join it at its end, unless it's unshuffled and they're behind playback.
+- Going back to before a switch of lists leaves the new list's lap as it is, with its drags and removals.
 - A source entry that's dragged ahead of a hand-queued item becomes hand-queued, with a new id. A hand-queued item can't be dragged behind a source entry.
 - Drags and removals of source rows last until the lap ends or shuffle changes.
 - Unshuffled, playback follows the current entry when it's moved, and an entry that's added behind it waits for the next lap. Once a source row has been dragged or removed, the lap keeps the listener's order, and moves in the source show from the next lap.

@@ -190,6 +190,18 @@ test "switching lists keeps the history, the current item and the hand-queued on
   expect picture(queue) == "[a]Xdbe"
 }
 
+test "going back to before a switch keeps the new list's lap as the listener left it" {
+  var queue = playing("ab", 2)
+  queue.set_repeat(:all)
+  if each(false, true) { queue.shuffle(1) }
+  press_next(edit queue, 1 + queue.remaining())
+  queue.switch_source(['x', 'y', 'z'])
+  queue.remove(1)
+  listed = queue.upcoming(8)
+  queue.previous()
+  expect queue.remaining() == 2 and queue.upcoming(8) == listed
+}
+
 test "switching lists under shuffle plays all of the new one" (seed: u64) {
   var queue = playing("abc")
   queue.shuffle(seed)

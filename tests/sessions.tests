@@ -105,6 +105,7 @@ fn Listener.act(edit self, edit queue: Letters, action: Action, edit rng: random
     :edit_source => {
       before = lap_ids(queue)
       kind = edit_source(edit queue, edit rng)
+      if kind is :switch { @begin_lap() }
 
       // An unshuffled lap may follow entries that move, but no other edit disturbs it.
       if @is_shuffled or kind is :insert | :remove {
