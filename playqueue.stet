@@ -370,8 +370,6 @@ pub fn PlayQueue.update_source<Item: Key + Owned + Copy>(edit self, items: [Item
   indexes = matching.old_indexes(@source.entries.map(each => each.item), items)
   var entries = List<Entry<Item>>()
   for position, was in indexes {
-    invariant entries.size == position and @maker.next_id >= old @maker.next_id
-    invariant entries.all_distinct(each => each.id)
     invariant every at, each in entries {
       each.item == items[at] and each.origin is :source and match indexes[at] {
         some(old_position) => identical(each, @source.entries[old_position])

@@ -16,8 +16,6 @@ pub fn Source.absorb(edit self, take entries: List<Entry<Item>>) {
   added = positions(0, entries.size).filter(position => came_from[position] is none)
 
   proof moving_adds_no_repeats(@waiting.items(), moved_to, came_from)
-  prove has_no_repeats(kept, entries.size)
-  prove has_no_repeats(added, entries.size)
   prove every position in kept { came_from[position] is not none }
   prove has_no_repeats(kept + added, entries.size)
   prove is_matching(came_from, moved_to, @id_list(), entries.map(each => each.id))
@@ -74,7 +72,6 @@ fn slots<Item: Owned + Copy>(
 
   prove every position in kept { not added.has(position) }
   prove kept.count(position => not added.has(position)) == kept.size
-  prove added.count(position => not added.has(position)) == 0
   if order is :shuffled(seed) and added.first() is some(first) {
     var mixed = kept + added, rng = random.stream(seed, entries[first].id)
     rng.shuffle(edit mixed)
@@ -83,7 +80,6 @@ fn slots<Item: Owned + Copy>(
 
   reached = place.first_ahead(kept)
   joining = added.filter(position => position >= reached)
-  prove joining.count(position => not added.has(position)) == 0
   (kept + joining).sorted()
 }
 
@@ -105,9 +101,6 @@ fn fill_slots(slots: [Size], kept: [Size], came_from: [Size?]) -> List<Size> {
     invariant rows.size == at and 0 <= used <= kept.size and has_no_repeats(rows, came_from.size)
     invariant used == slots[..at].count(each => came_from[each] is not none)
     invariant rows.filter(position => came_from[position] is not none) == kept[..used]
-    invariant every row in 0..at {
-      if came_from[slots[row]] is none { rows[row] == slots[row] }
-    }
 
     invariant every row, position in rows {
       if came_from[position] is none { position == slots[row] } else { kept[..used].has(position) }
@@ -158,9 +151,7 @@ fn closest_gap(came_from: [Size?], old_gap: Size) -> Size {
   var best: Size = 0, best_score = 0, score = 0
   for position, origin in came_from {
     invariant best <= position and score == balance(came_from[..position], old_gap)
-    invariant best == 0 or came_from[best - 1] is not none
     invariant best_score == balance(came_from[..best], old_gap)
-    invariant every gap in 0..best { balance(came_from[..gap], old_gap) < best_score }
     invariant every gap in best..=position { balance(came_from[..gap], old_gap) <= best_score }
 
     was = origin else continue

@@ -2,8 +2,7 @@
 
 part of playqueue
 
-pub proof fn PlayQueue.is_edit_of_itself(self) { claim @is_edit_of(self) }
-
+// Two edits are one edit.
 pub proof fn edits_add_up<Item: Owned + Copy>(
   first: PlayQueue<Item>,
   second: PlayQueue<Item>,
@@ -16,6 +15,7 @@ pub proof fn edits_add_up<Item: Owned + Copy>(
   source.edits_add_up(first.source, second.source, third.source)
 }
 
+// Going back after an edit leaves just the edit.
 pub proof fn going_back_leaves_edit<Item: Owned + Copy>(
   start: PlayQueue<Item>,
   row: Int,
@@ -40,6 +40,7 @@ pub proof fn going_back_leaves_edit<Item: Owned + Copy>(
   }
 }
 
+// Going straight back leaves the source's rows as they were.
 pub proof fn going_back_restores_rows<Item: Owned + Copy>(
   start: PlayQueue<Item>,
   row: Int,

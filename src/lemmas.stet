@@ -76,11 +76,7 @@ proof fn edit_keeps_lap<Item: Owned + Copy>(
 
   moving_keeps_ids(before.waiting.items(), came_from, moved_to, before.id_list(), after.id_list())
   old_entries_by_id(rows, came_from, moved_to, before.id_list(), after.id_list())
-  if after.order is not :listed {
-    prove every position in rows { after.place != :on(position) }
-    filter_all(rows, position => after.place != :on(position))
-    prove every position in rows { after.waiting_ids().has(after.id_list()[position]) }
-  }
+  if after.order is not :listed { filter_all(rows, position => after.place != :on(position)) }
 }
 
 // Moving rows to their new positions keeps the ids that are still in the list, in order.
@@ -176,6 +172,7 @@ pub proof fn edits_add_up<Item: Owned + Copy>(
   }
 }
 
+// The same, for the ids that are waiting in each of the three.
 proof fn laps_add_up(lap_1: [Id], lap_2: [Id], lap_3: [Id], ids_1: [Id], ids_2: [Id], ids_3: [Id]) {
   require within(lap_2, ids_1) == within(lap_1, ids_2), within(lap_3, ids_2) == within(lap_2, ids_3)
   require every id in ids_1 { ids_2.has(id) or not ids_3.has(id) }
@@ -188,11 +185,9 @@ proof fn laps_add_up(lap_1: [Id], lap_2: [Id], lap_3: [Id], ids_1: [Id], ids_2: 
   within_both(lap_3, ids_2, ids_1)
   within_both(lap_2, ids_3, ids_1)
   within_both(lap_1, ids_2, ids_3)
-  prove every id in lap_2 {
-    if ids_3.has(id) { within(lap_2, ids_3).has(id) }
-  }
 }
 
+// Two filters by id can go in either order, and one that the other implies can be left out.
 proof fn within_both(lap: [Id], outer: [Id], inner: [Id]) {
   claim within(within(lap, outer), inner) == within(within(lap, inner), outer)
   claim if every id in lap { outer.has(id) or not inner.has(id) } {
@@ -250,6 +245,8 @@ pub proof fn rewinding_leaves_edit<Item: Owned + Copy>(
   }
 }
 
+// Rows that were taken from a lap are still out of it after an edit, so putting them back in front
+// displaces nothing.
 proof fn returning_in_lap(
   taken: [Id],
   rest: [Id],
@@ -269,15 +266,9 @@ proof fn returning_in_lap(
     == returned + edited
   claim within(returned + edited, old_ids) == within(taken + rest, ids)
 
-  prove every id in edited {
-    if old_ids.has(id) { within(edited, old_ids).has(id) and rest.has(id) }
-  }
-
   filter_all(edited, id => not returned.has(id))
   filter_all(returned + edited, id => playing != id)
   filter_all(returned, id => old_ids.has(id))
-  filter_join(returned, edited, id => old_ids.has(id))
-  filter_join(taken, rest, id => ids.has(id))
 }
 
 // Whether two sources have all the same rows ahead.
@@ -288,6 +279,7 @@ pub spec fn Source.plays_like(self, other: Source<Item>) -> Bool {
     and @place.position() == other.place.position()
 }
 
+// With no edit in between, undoing a play restores the lap.
 pub proof fn rewinding_restores_lap<Item: Owned + Copy>(
   start: Source<Item>,
   row: Int,

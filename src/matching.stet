@@ -37,11 +37,6 @@ fn check_pairing<Item: Key + Owned + Copy>(indexes: [Size?], before: [Item], aft
 
   var is_used = List.filled(before.size, false)
   for now, index in indexes {
-    invariant is_used.size == before.size and is_pairing(indexes[..now], before, after[..now])
-    invariant every earlier in indexes[..now] {
-      if earlier is some(was) { is_used[was] }
-    }
-
     was = index else continue
     if is_used[was] or before[was] != after[now] { panic("each item is paired with its own equal") }
     is_used[was] = true

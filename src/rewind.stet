@@ -117,10 +117,6 @@ fn Source.reopen(edit self, lap: EndedLap, returned: [Size], place: Place?) {
   @waiting = still_to_play(rows, @place, @order, @entries.size)
 
   proof filter_all(rows, position => @place != :on(position))
-  prove every position, id in @id_list() { id <= lap.newest or added.has(position) }
-  prove if @order is :shuffled(_) {
-    every position in added { @waiting.items().has(position) }
-  }
 
   prove every position in @waiting.items() { @waiting_ids().has(@id_list()[position]) }
 }
