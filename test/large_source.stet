@@ -15,11 +15,13 @@ fn main() -> u8 {
   queue.move_source(0, size)
   queue.update_source(List.filled_by(size + 1, position => size - position))
   queue.previous()
+  listed = queue.upcoming(size).map(entry => entry.item)
   while queue.next() {}
 
   var heard = queue.history().map(entry => entry.item)
   if queue.current() is some(entry) { heard.push(entry.item) }
-  if heard.sorted() == List.filled_by(size + 1, item => item) { return 0 }
-  Log.line("the lap didn't play each entry once")
+  is_whole = heard.sorted() == List.filled_by(size + 1, item => item)
+  if is_whole and heard[size / 2 - 1..] == listed { return 0 }
+  Log.line("the lap didn't play each entry once, as it was listed")
   1
 }

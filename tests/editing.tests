@@ -181,6 +181,17 @@ test "going back into the last lap doesn't take in an entry that was added behin
   expect spelled(queue.upcoming(6)) == "yxabcy"
 }
 
+test "going back into a dragged lap takes in a new entry that follows one that was skipped" {
+  var queue = playing("abcdef", 2)
+  queue.set_repeat(:all)
+  queue.drag(3, 0)
+  queue.next()
+  queue.skip_to(3)
+  queue.insert_source(4, ['X'])
+  queue.previous()
+  expect picture(queue, 5) == "ab[f]cdeXa"
+}
+
 test "switching lists keeps the history, the current item and the hand-queued ones" {
   var queue = playing("abc", 2)
   queue.add_to_queue('X')
