@@ -44,18 +44,39 @@ A *position* is an index into the source, a *row* is an index into the upcoming 
 A bad row or position fails with a `Refusal`. Source edits, shuffling and Previous take time in proportion to the source: measured, under a millisecond for 10,000 entries, and about a tenth of a second for a million. `update_source` of a wholly reordered list takes five to ten times that.
 
 ## What's proved
-These hold for calls that return, and are checked with items that are Ints or Texts.
-- The upcoming list is exactly what repeated presses of Next play, through any number of laps, shuffled or not.
-- Turning shuffle on lists every source entry once, counting duplicates separately, apart from the one that playback is on. Each later lap is dealt with every entry once. No action or edit leaves an entry waiting twice in a lap.
-- Shuffle, repeat and source edits never change the history, the current item, or the hand-queued items and their order.
-- Hand-queued items head the upcoming list, and one leaves it only when it's played or removed.
-- A skip plays the row that was listed, and adds only what was current to the history. Previous makes the history's last entry current.
-- A refused call changes nothing.
+These hold for calls that return, and are checked with items that are Ints or Texts. The claims on single calls are in playqueue.stet, and those on several are in proved.stet.
+
+**The upcoming list**
+- It's exactly what repeated presses of Next play, through any number of laps, shuffled or not.
+- Hand-queued items head it, and one leaves it only when it's played or removed.
+- A drag puts its row where it was dropped, and a removal takes out just its row. The other rows of the lap keep their order, hand-queued or not.
+- A skip plays the row that was listed, and adds only what was current to the history. If it's a source row, the lap carries on with the rows that were listed after it.
+- Unshuffled, and with no source row dragged or removed, the lap is all of the source after playback's place, in order.
+
+**A shuffled lap plays each entry once**
+- Turning shuffle on, or choosing an entry under shuffle, lists every source entry once, counting duplicates separately, apart from the one that playback is on. Each later lap is dealt with every entry once.
+- Inserting, removing, moving or `update_source` drops no waiting entry that's still in the source, gives none a second turn, and keeps their order. Every new entry joins the lap. An unshuffled lap with a dragged or removed row also keeps its waiting entries, in order.
+- However Next, skips, edits and Previous are mixed, going back over those plays leaves the lap as if only the edits had happened, even across the end of a lap.
+- Going back to before a shuffle or a chosen entry puts the source entry that was left at the front of the lap, and takes out only the one that playback returns to.
+
+**The history, the source and the modes**
+- Shuffle, repeat and source edits never change the history, the current item, or the hand-queued items and their order. Playback stays on its source entry unless that's removed.
+- Previous makes the history's last entry current. Straight after Next, or a skip to a source row, it restores the whole upcoming list.
+- `trim_history` keeps the current entry, the newest of the history and the upcoming list.
+- Each edit leaves the source with the items that were asked for, and nothing else changes it. Inserting, removing and moving keep the other entries' ids, and no two source entries share one.
+- Only the calls for them change the repeat mode, or turn shuffle on or off.
+- A refused call changes nothing. A call is refused only for a row or a position that isn't there, a change to a later lap, or a hand-queued item dragged behind the source.
+
+## What's checked on every call
+- That `update_source` pairs each item with an equal one, and uses none twice. The diff that it relies on isn't proved.
+- Indexes that aren't proved to be in range.
 
 ## What's only tested
-By examples, and by random sessions that mix every call:
-- An edit or a Previous leaves no entry out of a shuffled lap, and gives none a second turn. An edit keeps the order of the rest.
-- Which source entry playback is on, where it carries on after an edit, a Previous or turning shuffle off, and that Previous undoes Next.
-- Where a dragged row lands, what an edit does to the source, and how `update_source` pairs items.
-- Shuffles are even, and a shuffled lap doesn't open with the entry that closed the one before.
-- No call panics. Indexes that aren't proved to be in range are checked at run time.
+By examples, by random sessions that mix every call, and by one lap of a million entries:
+- That `update_source` recognizes as many old items as it can, and which of two equal ones it picks. The proofs about an edit cover the entries that it recognized.
+- At which row a new entry joins a lap, and whether it joins an unshuffled one with a dragged or removed row.
+- Where an unshuffled lap carries on once the entry that playback is on has been removed, or Previous has gone back to a removed one.
+- That an edit leaves the later laps in their order, and that drags and removals last for one lap.
+- Shuffles and the rows of new entries are even, and a shuffled lap doesn't open with the entry that closed the one before.
+- That a hand-queued item's id is its own.
+- No call panics.
