@@ -92,6 +92,7 @@ pub type PlayQueue<Item: Owned + Copy> {
 pub fn PlayQueue.new(items: [Item]) -> PlayQueue<Item> {
   claim identical(items_of(result.source_entries()), items)
   claim identical(result.rows(), result.source_entries()) and result.played.is_empty()
+  claim result.source.order is :listed
 
   var maker = EntryMaker.new()
   entries = maker.make_all(items)

@@ -177,7 +177,9 @@ pub spec fn Source.has_played_row(self, before: Source<Item>, row: Int) -> Bool 
     and if is_in_lap {
       @order == before.order and @waiting_ids() == before.waiting_ids()[row + 1..]
     } else {
-      size > 0 and @waiting.items() == before.later_lap(beyond / size)[beyond % size + 1..]
+      @order is not :rearranged
+        and size > 0
+        and @waiting.items() == before.later_lap(beyond / size)[beyond % size + 1..]
     }
 }
 
