@@ -76,18 +76,32 @@ test "a trimmed history goes back only as far as was kept" {
   expect picture(queue) == "[X]cd"
 }
 
-test "going back to a removed entry carries on from where it was" {
+test "going back to a removed entry brings back what a skip passed over" {
   (version, expected) = each(
-    // The entry that followed it is still there, so what the skip passed over comes back.
     ("acdef", "a[b]cdef"),
-    // That has gone too, so playback stays just before the entry that Previous left.
-    ("adef", "a[b]ef"),
-    ("adf", "a[b]f"),
-    ("ad", "a[b]"),
+    // The entry that followed it has gone too.
+    ("adef", "a[b]def"),
+    ("adf", "a[b]df"),
+    ("ad", "a[b]d"),
+    ("af", "a[b]f"),
+    // The entry that followed it is now the last.
+    ("adefc", "a[b]defc"),
+    ("afc", "a[b]fc"),
   )
 
   var queue = playing("abcdef", 2)
   queue.skip_to(2)
+  queue.update_source(version.char_list())
+  queue.previous()
+  expect picture(queue) == expected
+}
+
+test "going back to a removed entry of the last lap brings back the rest of that lap" {
+  (version, expected) = each(("adef", "a[b]def"), ("adefc", "a[b]defc"))
+  var queue = playing("abcdef", 2)
+  queue.set_repeat(:all)
+  queue.skip_to(4)
+  queue.set_repeat(:off)
   queue.update_source(version.char_list())
   queue.previous()
   expect picture(queue) == expected
