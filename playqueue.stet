@@ -463,7 +463,7 @@ pub spec fn PlayQueue.is_edit_of(self, before: PlayQueue<Item>) -> Bool {
 spec fn PlayQueue.has_gone_back(self, before: PlayQueue<Item>) -> Bool {
   identical(@played, before.history())
     and if before.current()?.origin == :source {
-      @source.has_rewound(before.source)
+      @source.has_rewound(before.source) and @source.has_lost_no_turn(before.source)
     } else {
       identical(@source, before.source)
     }

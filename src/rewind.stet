@@ -47,6 +47,7 @@ pub fn Source.rewind(edit self) {
   proved require @step_count() > 0
 
   claim @has_rewound(old self)
+  claim @has_lost_no_turn(old self)
 
   step = @steps.pop() else panic("each source entry that played has a step")
   position_of = positions_by_id(@entries)
@@ -207,6 +208,22 @@ pub spec fn Source.has_rewound(self, before: Source<Item>) -> Bool {
       @order == before.order
         and (@order is :listed or @waiting_ids() == @put_in_front(returned, before.waiting_ids()))
     }
+}
+
+// Whether going back from `before` has cost no entry its turn, unless a restart had abandoned the
+// lap. What the step took is waiting again, and in the same lap, what was waiting still is.
+pub spec fn Source.has_lost_no_turn(self, before: Source<Item>) -> Bool {
+  step = before.steps.last() else return false
+  before.steps_since_restart == 0 or every position, each in @entries {
+    if step.taken.has(each.id) or step.ended is none and before.waiting.items().has(position) {
+      @waiting.items().has(position) or @has_reached(position)
+    }
+  }
+}
+
+// Whether playback is on this entry, or follows the list's order and is on a later one.
+spec fn Source.has_reached(self, position: Int) -> Bool {
+  @place is :on(playing) and (position == playing or @order is :listed and position < playing)
 }
 
 // Whether playback is in the gap that a step left, as far as the entries that remain can show it.
