@@ -32,5 +32,5 @@
 - Shuffled, a new entry joins the current lap at a random row. Later laps keep their order through an edit too, apart from the swap at a lap's start that keeps an entry from playing twice running.
 - An entry that's removed from the source plays on if it's current, and Previous can still reach it, but it's never upcoming again.
 - Unshuffled, playback keeps a removed entry's place through later edits, as the gap that leaves the most entries on the side where they were. If several do, it's the first, since playing an entry again is better than missing one.
-- Unshuffled, Previous to a removed entry carries on at the entry that followed it then. If that has gone too, it carries on at the entry that Previous left, or, from a later lap, at those that were appended since.
+- Unshuffled, Previous to a removed entry carries on at whichever comes first in the source, of the entries that it brings back and those that were still waiting. From a later lap, if none of them is left, it carries on at those that were appended since. If a chosen entry or a change of shuffle has begun a lap since, it carries on at the entry that followed the removed one then, or if that has gone too, at the entry that Previous left.
 - Where `update_source` can't tell from their neighbors which of two equal items was removed, it picks one. `remove_source` says exactly. Equal items that were moved keep their order.

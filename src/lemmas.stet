@@ -286,7 +286,8 @@ pub proof fn rewinding_restores_lap<Item: Owned + Copy>(
   played: Source<Item>,
   rewound: Source<Item>,
 ) {
-  require played.has_played_row(start, row), start.entries.size > 0, rewound.has_rewound(played)
+  require played.has_played_row(start, row), start.entries.size > 0
+  require rewound.has_rewound(played), rewound.has_lost_no_turn(played)
 
   claim rewound.plays_like(start)
 

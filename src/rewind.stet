@@ -60,10 +60,36 @@ pub fn Source.rewind(edit self) {
   @steps_since_restart -= 1
   returned = step.taken.filter_map(id => position_of.get(id))
   proof locating_keeps_ids(step.taken, position_of, @id_list())
+  prove every position, each in @entries { step.taken.has(each.id) == returned.has(position) }
+  still_ahead = if step.ended is none { @place.following() } else { @entries.size }
   match step.ended {
     some(lap) => @reopen(lap, returned, place)
     none => @put_back(returned, place)
   }
+
+  // A listed lap is only what follows its place. With no entry to be on, that has to come before
+  // all that's left to play, wherever edits have put it.
+  if @order is :listed and @place is :before(_) {
+    @carry_on_at(min(@place.first_ahead(returned), still_ahead))
+  }
+
+  prove if @order is :listed {
+    every position in @place.following()..@entries.size {
+      @waiting.items()[position - @place.following()] == position
+    }
+  }
+
+  prove every position in returned { @has_kept_turn(position) }
+}
+
+fn Source.carry_on_at(edit self, gap: Size) {
+  proved require @order is :listed, gap <= @entries.size
+
+  claim @place == :before(gap)
+  claim every position in gap..@entries.size { @waiting.items().has(position) }
+
+  @place = :before(gap)
+  @waiting = Deque.of(positions(gap, @entries.size))
 }
 
 // Goes back to a place in this lap, and returns some positions to its front. If that place has
@@ -75,6 +101,10 @@ fn Source.put_back(edit self, returned: [Size], place: Place?) {
   claim if place is some(there) { @place == there } else { @place is :before(_) }
   claim if @order is not :listed {
     @waiting_ids() == @put_in_front(ids_at(returned, @id_list()), (old self).waiting_ids())
+  }
+
+  claim every position in returned + old @waiting.items() {
+    @has_kept_turn(position) or @order is :listed
   }
 
   @place = place else :before(@place.position() else @place.following())
@@ -108,6 +138,7 @@ fn Source.reopen(edit self, lap: EndedLap, returned: [Size], place: Place?) {
 
   claim if place is some(there) { @place == there } else { @is_past_end_of(lap) }
   claim @has_reopened(lap, ids_at(returned, @id_list()))
+  claim every position in returned { @has_kept_turn(position) or @order is :listed }
 
   added = lap.order.lap(@ids()).filter(position => @entries[position].id > lap.newest)
   last_known = @entries.find_last_where(each => each.id <= lap.newest)
@@ -201,7 +232,7 @@ pub spec fn Source.has_rewound(self, before: Source<Item>) -> Bool {
     and identical(@steps + [step], before.steps)
     and @steps_since_restart == max(before.steps_since_restart - 1, 0)
     and @is_on_or_has_lost(step.on)
-    and (@playing_id() is not none or @is_in_gap_of(step, not is_abandoned))
+    and (@playing_id() is not none or @is_in_gap_of(step, before))
     and if not is_abandoned and step.ended is some(lap) {
       @has_reopened(lap, returned)
     } else {
@@ -216,24 +247,33 @@ pub spec fn Source.has_lost_no_turn(self, before: Source<Item>) -> Bool {
   step = before.steps.last() else return false
   before.steps_since_restart == 0 or every position, each in @entries {
     if step.taken.has(each.id) or step.ended is none and before.waiting.items().has(position) {
-      @waiting.items().has(position) or @has_reached(position)
+      @has_kept_turn(position)
     }
   }
 }
 
-// Whether playback is on this entry, or follows the list's order and is on a later one.
-spec fn Source.has_reached(self, position: Int) -> Bool {
-  @place is :on(playing) and (position == playing or @order is :listed and position < playing)
+// Whether an entry is waiting or playing, or else a listed lap is on a later one.
+spec fn Source.has_kept_turn(self, position: Size) -> Bool {
+  @waiting.items().has(position)
+    or @place is :on(playing) and (position == playing or @order is :listed and position < playing)
 }
 
 // Whether playback is in the gap that a step left, as far as the entries that remain can show it.
-spec fn Source.is_in_gap_of(self, step: Step, can_reopen: Bool) -> Bool {
+// A listed lap may carry on earlier, but only at an entry that the step took or that was waiting.
+spec fn Source.is_in_gap_of(self, step: Step, before: Source<Item>) -> Bool {
   if step.was_at_start { return @place == :before(0) }
+  is_abandoned = before.steps_since_restart == 0
+  if @order is :listed and not is_abandoned and @id_list().get(@place.following()) is some(id) {
+    if step.taken.has(id) or step.ended is none and before.waiting.items().has(@place.following()) {
+      return true
+    }
+  }
+
   if step.following is some(id) and @id_list().has(id) {
     return @id_list().get(@place.following()) == id
   }
 
-  if can_reopen and step.ended is some(lap) { @is_past_end_of(lap) } else { true }
+  if not is_abandoned and step.ended is some(lap) { @is_past_end_of(lap) } else { true }
 }
 
 // Whether playback is in the gap just after the last entry that a lap had.
