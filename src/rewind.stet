@@ -241,12 +241,18 @@ pub spec fn Source.has_rewound(self, before: Source<Item>) -> Bool {
     }
 }
 
-// Whether going back from `before` has cost no entry its turn, unless a restart had abandoned the
-// lap. What the step took is waiting again, and in the same lap, what was waiting still is.
+// Whether going back from `before` has cost no entry its turn. What the step took is waiting again,
+// and in the same lap, what was waiting still is. If a restart had abandoned the step's lap, an
+// unshuffled one has all that playback has gone back over.
 pub spec fn Source.has_lost_no_turn(self, before: Source<Item>) -> Bool {
   step = before.steps.last() else return false
-  before.steps_since_restart == 0 or every position, each in @entries {
-    if step.taken.has(each.id) or step.ended is none and before.waiting.items().has(position) {
+  every position, each in @entries {
+    if before.steps_since_restart == 0 {
+      if not @order.is_shuffled() and @place.following() <= position < before.place.following() {
+        @has_kept_turn(position)
+      }
+    } else if step.taken.has(each.id)
+        or step.ended is none and before.waiting.items().has(position) {
       @has_kept_turn(position)
     }
   }
