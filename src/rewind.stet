@@ -52,10 +52,7 @@ pub fn Source.rewind(edit self) {
   step = @steps.pop() else panic("each source entry that played has a step")
   position_of = positions_by_id(@entries)
   place = step.place_before(position_of)
-  if @steps_since_restart == 0 {
-    // The step's own lap was abandoned, so this lap now begins one entry earlier.
-    return @put_back(if @place is :on(position) { [position] } else { [] }, place)
-  }
+  if @steps_since_restart == 0 { return @begin_lap_earlier(place) }
 
   @steps_since_restart -= 1
   returned = step.taken.filter_map(id => position_of.get(id))
@@ -80,6 +77,27 @@ pub fn Source.rewind(edit self) {
   }
 
   prove every position in returned { @has_kept_turn(position) }
+}
+
+// Goes back to a place from before this lap began. A shuffled lap only gains the entry that
+// playback was on, and any other gains all that lies between the two places.
+fn Source.begin_lap_earlier(edit self, place: Place?) {
+  proved require if place is some(there) { there.is_within(@entries.size) }
+
+  claim if not @order.is_shuffled() {
+    every position in @place.following()..old @place.following() { @has_kept_turn(position) }
+  }
+
+  var first = @place.position() else @place.following()
+  if place is some(there) and not @order.is_shuffled() { first = min(first, there.following()) }
+  returned = positions(first, @place.following())
+  prove every position in first..@place.following() { returned[position - first] == position }
+  @put_back(returned, place)
+  prove if @order is :listed {
+    every position in @place.following()..@entries.size {
+      @waiting.items()[position - @place.following()] == position
+    }
+  }
 }
 
 fn Source.carry_on_at(edit self, gap: Size) {
@@ -221,9 +239,11 @@ pub spec fn Source.has_rewound(self, before: Source<Item>) -> Bool {
   is_abandoned = before.steps_since_restart == 0
 
   // A step's rows come back if they're still in the list. If its lap was abandoned, the entry that
-  // playback was on does instead.
+  // playback was on does instead, and unshuffled, so do any between the new place and that one.
+  left = before.place.position() else before.place.following()
+  first = if before.order.is_shuffled() { left } else { min(@place.following(), left) }
   returned = if is_abandoned {
-    if before.playing_id() is some(id) { [id] } else { [] }
+    before.id_list()[first..before.place.following()]
   } else {
     within(step.taken, @id_list())
   }
