@@ -1,3 +1,4 @@
+import playqueue { PlayQueue }
 import ./letters { current, picture, playing, press_next, sorted, spelled }
 
 test "an entry that's inserted ahead plays in this lap, and one that's behind waits for the next" {
@@ -244,6 +245,16 @@ test "equal items that move together keep their order, so playback stays on the 
   queue.update_source("bcdaa".char_list())
   expect queue.source_entries() == before[2..] + before[..2]
   expect picture(queue) == expected
+}
+
+test "deleting much of a long list with repeats doesn't move playback" {
+  // Each song is in the list three times. The new version lacks a stretch of it and both its ends.
+  songs = List.filled_by(3000, position => position % 1000)
+  appended = songs[5..5 + each(0, 1)]
+  var queue = PlayQueue<Int>.new(songs)
+  queue.play_source(2700)
+  queue.update_source(songs[1..100] + songs[600..2999] + appended)
+  expect queue.upcoming(3000).map(entry => entry.item) == songs[2701..2999] + appended
 }
 
 test "sorting the list another way changes no shuffled lap" (seed: u64) {
