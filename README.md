@@ -41,7 +41,7 @@ A *position* is an index into the source, a *row* is an index into the upcoming 
 | `switch_source(items)` | Changes to another list, from its start. |
 | `trim_history(count)` | Forgets older plays. Otherwise the history keeps growing. |
 
-A bad row or position fails with a `Refusal`. Source edits, shuffling and Previous take time in proportion to the source: measured, under a millisecond for 10,000 entries, and about a tenth of a second for a million. `update_source` of a wholly reordered list takes five to ten times that.
+A bad row or position fails with a `Refusal`. Source edits, shuffling and Previous take time in proportion to the source: measured, under a millisecond for 10,000 entries, and about a tenth of a second for a million. `update_source` of a wholly reordered list takes about ten times that, or twenty if it's nearly all repeats.
 
 ## What's proved
 These hold for calls that return, and are checked with items that are Ints or Texts. The claims on single calls are in playqueue.stet, and those on several are in proved.stet.
