@@ -88,6 +88,11 @@ pub type PlayQueue<Item: Owned + Copy> {
   claim every pub method except [set_repeat] { @repeat == old @repeat }
   claim every pub method except [shuffle, unshuffle] { @is_shuffled() == (old self).is_shuffled() }
 
+  // Nothing else makes a lap stop following the source's order. Previous can reopen one that had.
+  claim every pub method except [drag, remove, previous] {
+    old @source.order is :rearranged or @source.order is not :rearranged
+  }
+
 // Nothing is current until the first call of `next`.
 pub fn PlayQueue.new(items: [Item]) -> PlayQueue<Item> {
   claim identical(items_of(result.source_entries()), items)
@@ -249,6 +254,7 @@ pub fn PlayQueue.drag(edit self, from: Int, to: Int) fails Refusal {
       }
   }
 
+  claim if from == to or from < old @queued.size { identical(@source, old @source) }
   claim if fails { identical(self, old self) }
 
   @check_editable(from)
@@ -274,6 +280,7 @@ pub fn PlayQueue.remove(edit self, row: Int) fails Refusal {
     if 0 <= row < queued.size { queued.without(row) } else { queued },
   )
 
+  claim if row < queued.size { identical(@source, old @source) }
   claim succeeds == (0 <= row < old @remaining())
   claim if succeeds {
     identical(@rows(), (old @rows()).without(row))
