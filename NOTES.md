@@ -5,7 +5,9 @@
 - What does Next do under repeat-one? It moves on, as it does with repeat off. Only an item that ends by itself plays again.
 - Does a shuffle that's turned on partway through include what has already played? It does: it begins a new lap, in which only the latest source entry counts as played.
 - Must a shuffled lap still play the entries that the listener skips over or removes from the upcoming list? It doesn't. They're back in the next lap.
-- Where does a new entry belong in an unshuffled lap that has a dragged row? It takes the row that it would have had if the waiting entries were in the source's order, so it can be parted from its neighbors. With a b c d e f, b playing and f dragged to the front, an X inserted between d and e gives f c X d e. Keeping it beside a neighbor would give f c d X e, but needs a rule for when that neighbor is the dragged one.
+- Where does a new entry belong in an unshuffled lap that has a dragged row? It takes the row that it would have had if the waiting entries were in the source's order, so it can be parted from its neighbors. With a b c d e f, b playing and f dragged to the front, an X inserted between d and e gives f c X d e. Keeping it beside a neighbor would give f c d X e, but needs a rule for when that neighbor is the dragged one. It can also come late: with b dragged to the end of a's lap, an X inserted between c and d gives c d X e f b.
+- Should Previous take in an entry that was added just behind playback, in an unshuffled lap with a dragged or removed row? It doesn't. With a b c d, d's row removed and b playing, an X inserted after a waits for the next lap, even after Previous to a. With no row removed it would play next. Taking it in needs each play to remember which entries the source had.
+- Should Previous from a chosen entry restore the lap that the choice ended? It doesn't, so one stray tap and Previous can replay what a shuffled lap had played, or lose the rest of a dragged one: with f dragged ahead of b c d e and playing, choosing a and going back leaves nothing upcoming. Restoring it would keep a copy of the lap for each choice.
 
 ## Rules that must always hold
 1. The upcoming list is exactly what I'll hear if I keep pressing Next.

@@ -26,7 +26,7 @@ A *position* is an index into the source, a *row* is an index into the upcoming 
 
 | Call | What it does |
 |-|-|
-| `history()`, `current()`, `upcoming(count)` | Return the entries to show. Under repeat-all the upcoming list is endless, so say how many you want. |
+| `history()`, `current()`, `upcoming(count)` | Return the entries to show. Under repeat-all the upcoming list is endless, so ask only for the rows that you'll show. A huge count runs out of memory. |
 | `remaining()` | Counts the rows before the next lap, which are the ones that can be dragged or removed. |
 | `next()`, `previous()` | The two buttons. They return false if there's nowhere to go. The first `next()` starts playback. |
 | `finish()` | For an item that ends by itself. It returns true if you should now start `current()`. |
@@ -55,28 +55,30 @@ These hold for calls that return, and are checked with items that are Ints or Te
 
 **A shuffled lap plays each entry once**
 - Turning shuffle on, or choosing an entry under shuffle, lists every source entry once, counting duplicates separately, apart from the one that playback is on. Each later lap is dealt with every entry once.
-- Inserting, removing, moving or `update_source` drops no waiting entry that's still in the source, gives none a second turn, and keeps their order. Every new entry joins the lap. An unshuffled lap with a dragged or removed row also keeps its waiting entries, in order.
-- However Next, skips, edits and Previous are mixed, going back over those plays leaves the lap as if only the edits had happened, even across the end of a lap.
-- Going back to before a shuffle or a chosen entry puts the source entry that was left at the front of the lap, and takes out only the one that playback returns to.
+- Under shuffle, inserting, removing, moving or `update_source` drops no waiting entry that's still in the source, gives none a second turn, and keeps their order. Every new entry joins the lap. An unshuffled lap with a dragged or removed row also keeps its waiting entries, in order.
+- However Next, skips, those edits and Previous are mixed, going back over those plays leaves a shuffled lap with the entries that it would have had after just the edits, even across the end of a lap. Those that it already had keep their order.
+- Under shuffle, going back to before a shuffle or a chosen entry puts the source entry that was left at the front of the lap, and takes out only the one that playback returns to.
 
 **The history, the source and the modes**
 - Shuffle, repeat and source edits never change the history, the current item, or the hand-queued items and their order. Playback stays on its source entry unless that's removed.
-- Previous makes the history's last entry current. Straight after Next, or a skip to a source row, it restores the whole upcoming list.
+- Previous makes the history's last entry current. Straight after Next, or a skip to a source row, it restores the whole upcoming list, unless that was the first play.
+- Previous brings back the source entries that Next or a skip took, if they're still in the source, and within a lap it drops none that's waiting. The exception is an entry that an unshuffled list now has behind the one that playback is on.
+- Where a chosen entry or a change of shuffle has begun a lap since, that doesn't hold. Then an unshuffled lap gains every entry between the place that Previous left and the one that it goes back to.
 - `trim_history` keeps the current entry, the newest of the history and the upcoming list.
 - Each edit leaves the source with the items that were asked for, and nothing else changes it. Inserting, removing and moving keep the other entries' ids, and no two source entries share one.
 - Only the calls for them change the repeat mode, or turn shuffle on or off.
 - A refused call changes nothing. A call is refused only for a row or a position that isn't there, a change to a later lap, or a hand-queued item dragged behind the source.
 
 ## What's checked on every call
-- That `update_source` pairs each item with an equal one, and uses none twice. The diff that it relies on isn't proved.
+- That `update_source` pairs each item with an equal one, and uses none twice. The diff and the search that it relies on aren't proved.
 - Indexes that aren't proved to be in range.
 
 ## What's only tested
 By examples, by random sessions that mix every call, and by one lap of a million entries:
-- That `update_source` recognizes as many old items as it can, and which of two equal ones it picks. The proofs about an edit cover the entries that it recognized.
+- That `update_source` recognizes as many old items as it can, and takes as few as it can to have moved, up to 100. Also which of two equal ones it picks. The proofs about an edit cover the entries that it recognized.
 - At which row a new entry joins a lap, and whether it joins an unshuffled one with a dragged or removed row.
-- Where an unshuffled lap carries on once the entry that playback is on has been removed, or Previous has gone back to a removed one.
-- That an edit leaves the later laps in their order, and that drags and removals last for one lap.
+- Where an unshuffled lap carries on once the entry that playback is on has been removed, or once Previous has gone back to a removed one, beyond what's said above.
+- That an edit, or a skip of more than one row, leaves the later laps in their order, and that drags and removals last for one lap.
 - Shuffles and the rows of new entries are even, and a shuffled lap doesn't open with the entry that closed the one before.
 - That a hand-queued item's id is its own.
 - No call panics.

@@ -51,8 +51,9 @@ pub type Action =
   // Plays an upcoming row, in any lap, and later presses Previous to undo that.
   | detour(row: Int, meanwhile: List<Action>)
 
-// However plays, edits and presses of Previous are mixed, going back leaves the lap as if only the
-// edits had happened. So it loses no entry, gives none a second turn, and keeps its order.
+// However plays, edits and presses of Previous are mixed, going back amounts to an edit. So a
+// shuffled or dragged lap loses no entry that it had, gives none a second turn, and keeps their
+// order.
 pub fn detours_leave_only_edits(edit queue: PlayQueue<Text>, actions: [Action]) {
   require queue.current() is not none
 
