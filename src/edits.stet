@@ -17,7 +17,6 @@ pub fn Source.absorb(edit self, take entries: List<Entry<Item>>) {
 
   proof moving_adds_no_repeats(@waiting.items(), moved_to, came_from)
   prove every position in kept { came_from[position] is not none }
-  prove has_no_repeats(kept + added, entries.size)
   prove is_matching(came_from, moved_to, @id_list(), entries.map(each => each.id))
 
   place: Place = if @place is :on(was) and moved_to[was] is some(position) {

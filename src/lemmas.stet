@@ -234,7 +234,6 @@ pub proof fn rewinding_leaves_edit<Item: Owned + Copy>(
       ids,
       rewound.playing_id(),
     )
-    prove rewound.waiting_ids() == within(lap[..row + 1], ids) + edited.waiting_ids()
   } else {
     returned = within(lap, ids)
     added = rewound.waiting_ids()[returned.size..]

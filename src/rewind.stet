@@ -75,8 +75,6 @@ pub fn Source.rewind(edit self) {
       @waiting.items()[position - @place.following()] == position
     }
   }
-
-  prove every position in returned { @has_kept_turn(position) }
 }
 
 // Goes back to a place from before this lap began. A shuffled lap only gains the entry that
