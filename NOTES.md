@@ -25,7 +25,7 @@
 - Choosing a source entry under shuffle begins a whole new lap with it.
 - A skip passes over source entries, but hand-queued items stay queued.
 - Previous returns a hand-queued item to the front of the queue, and a source entry to its lap, behind the hand-queued items. It also brings back what a skip passed over.
-- Going back to before a chosen entry or a change of shuffle makes the lap that it began begin earlier. Shuffled, the entry that Previous left goes to its front. Unshuffled, the lap gains each entry between the two places, and a dragged lap keeps its other rows as they were.
+- Going back to before a chosen entry or a change of shuffle makes the lap that it began begin earlier. Shuffled, the entry that Previous left goes to its front. Unshuffled, it carries on after the entry that's current again. If it has a dragged or removed row, it keeps its rows as they are, behind the entry that Previous left and, if Previous went to an earlier place, all those in between.
 - Going back into the lap before forgets any drags and removals in the one that's left. Entries that were added since the lap before ended join it, unless it's unshuffled and they're behind playback. If it's shuffled or has a dragged or removed row, they come last.
 - Going back to before a switch of lists leaves the new list's lap as it is, with its drags and removals.
 - A source entry that's dragged ahead of a hand-queued item becomes hand-queued, with a new id. A hand-queued item can't be dragged behind a source entry.

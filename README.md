@@ -63,7 +63,7 @@ These hold for calls that return, and are checked with items that are Ints or Te
 - Shuffle, repeat and source edits never change the history, the current item, or the hand-queued items and their order. Playback stays on its source entry unless that's removed.
 - Previous makes the history's last entry current. Straight after Next, or a skip to a source row, it restores the whole upcoming list, unless that was the first play.
 - Previous brings back the source entries that Next or a skip took, if they're still in the source, and within a lap it drops none that's waiting. The exception is an entry that an unshuffled list now has behind the one that playback is on.
-- Where a chosen entry or a change of shuffle has begun a lap since, that doesn't hold. Then an unshuffled lap gains every entry between the place that Previous left and the one that it goes back to.
+- That doesn't hold if a chosen entry, a change of shuffle or a switch of lists has begun a lap since. Then if Previous goes to an earlier place in an unshuffled list, the lap has every entry from there to the place that it left.
 - `trim_history` keeps the current entry, the newest of the history and the upcoming list.
 - Each edit leaves the source with the items that were asked for, and nothing else changes it. Inserting, removing and moving keep the other entries' ids, and no two source entries share one.
 - Only the calls for them change the repeat mode, or turn shuffle on or off.

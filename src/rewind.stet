@@ -98,6 +98,7 @@ fn Source.begin_lap_earlier(edit self, place: Place?) {
   }
 }
 
+// Puts playback in a gap of a listed lap, with all that follows waiting.
 fn Source.carry_on_at(edit self, gap: Size) {
   proved require @order is :listed, gap <= @entries.size
 
