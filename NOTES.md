@@ -1,12 +1,7 @@
 # Notes
 
 ## Open questions
-- Is the history a log, or the way back? It's taken to be the way back: Previous makes the last entry of the history current again, and what was current is upcoming again.
-- What does Next do under repeat-one? It moves on, as it does with repeat off. Only an item that ends by itself plays again.
-- Does a shuffle that's turned on partway through include what has already played? It does: it begins a new lap, in which only the latest source entry counts as played.
-- Must a shuffled lap still play the entries that the listener skips over or removes from the upcoming list? It doesn't. They're back in the next lap.
 - Where does a new entry belong in an unshuffled lap that has a dragged row? It takes the row that it would have had if the waiting entries were in the source's order, so it can be parted from its neighbors. With a b c d e f, b playing and f dragged to the front, an X inserted between d and e gives f c X d e. Keeping it beside a neighbor would give f c d X e, but needs a rule for when that neighbor is the dragged one. It can also come late: with b dragged to the end of a's lap, an X inserted between c and d gives c d X e f b.
-- Should Previous take in an entry that was added just behind playback, in an unshuffled lap with a dragged or removed row? It doesn't. With a b c d, d's row removed and b playing, an X inserted after a waits for the next lap, even after Previous to a. With no row removed it would play next. Taking it in needs each play to remember which entries the source had.
 - Should Previous from a chosen entry restore the lap that the choice ended? It doesn't, so one stray tap and Previous can replay what a shuffled lap had played, or lose the rest of a dragged one: with f dragged ahead of b c d e and playing, choosing a and going back leaves nothing upcoming. Restoring it would keep a copy of the lap for each choice.
 
 ## Rules that must always hold
@@ -18,12 +13,15 @@
 6. Editing my list never interrupts what's playing, and doesn't reshuffle the rest of the lap.
 
 ## Other rules
+- The history is the way back: Previous makes its last entry current again, and what was current is upcoming again.
 - When nothing is left to play, the last item stays current.
-- An item that repeat-one plays again is in the history once.
+- Under repeat-one, Next moves on as it does with repeat off. Only an item that ends by itself plays again, and it's in the history once.
 - Under repeat-all, each shuffled lap has a fresh order. Hand-queued items don't repeat.
+- Turning shuffle on begins a new lap, in which only the latest source entry counts as played.
 - Turning shuffle off carries on in the source's order, after the latest source entry to play.
 - Choosing a source entry under shuffle begins a whole new lap with it.
 - A skip passes over source entries, but hand-queued items stay queued.
+- Source rows that are skipped over or removed wait for the next lap, shuffled or not.
 - Previous returns a hand-queued item to the front of the queue, and a source entry to its lap, behind the hand-queued items. It also brings back what a skip passed over.
 - Going back to before a chosen entry or a change of shuffle makes the lap that it began begin earlier. Shuffled, the entry that Previous left goes to its front. Unshuffled, it carries on after the entry that's current again. If it has a dragged or removed row, it keeps its rows as they are, behind the entry that Previous left and, if Previous went to an earlier place, all those in between.
 - Going back into the lap before forgets any drags and removals in the one that's left. Entries that were added since the lap before ended join it, unless it's unshuffled and they're behind playback. If it's shuffled or has a dragged or removed row, they come last.
@@ -31,7 +29,7 @@
 - A source entry that's dragged ahead of a hand-queued item becomes hand-queued, with a new id. A hand-queued item can't be dragged behind a source entry.
 - Drags and removals of source rows last until the lap ends or shuffle changes.
 - Unshuffled, playback follows the current entry when it's moved, and an entry that's added behind it waits for the next lap. Once a source row has been dragged or removed, the lap keeps the listener's order, and moves in the source show from the next lap.
-- A new entry joins such a lap if it comes after the current entry in the source, or after any that's waiting. The open questions say at which row.
+- A new entry joins such a lap if it comes after the current entry in the source, or after any that's waiting. One that's added just behind playback waits for the next lap, even after Previous. The open questions say at which row.
 - Shuffled, a new entry joins the current lap at a random row. Later laps keep their order through an edit too, apart from the swap at a lap's start that keeps an entry from playing twice running.
 - An entry that's removed from the source plays on if it's current, and Previous can still reach it, but it's never upcoming again.
 - Unshuffled, playback keeps a removed entry's place through later edits, as the gap that leaves the most entries on the side where they were. If several do, it's the first, since playing an entry again is better than missing one.
