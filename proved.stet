@@ -43,6 +43,19 @@ pub fn previous_undoes_play(edit queue: PlayQueue<Text>, row: Int) fails playque
   proof playqueue.going_back_restores_rows(old queue, row, played, queue)
 }
 
+// Previous undoes a choice, in this lap and all the later ones.
+pub fn previous_undoes_choice(edit queue: PlayQueue<Text>, position: Int) fails playqueue.Refusal {
+  require queue.current() is not none
+
+  claim every row: Size { identical(queue.entry_at(row), (old queue).entry_at(row)) }
+  claim queue.remaining() == (old queue).remaining()
+  claim identical(queue.history(), (old queue).history())
+    and identical(queue.current(), (old queue).current())
+
+  queue.play_source(position)
+  queue.previous()
+}
+
 pub type Action =
   | insert(position: Int, items: List<Text>)
   | remove(position: Int)

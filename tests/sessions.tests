@@ -45,6 +45,7 @@ test "every rule holds throughout a session" (seed: u64) {
     listener.act(edit queue, actions[rng.below(actions.size)], edit rng)
     listener.check(queue)
     check_upcoming_plays(queue)
+    if rng.below(5) == 0 { check_choices_undo(queue, edit rng) }
   }
 }
 
@@ -219,6 +220,38 @@ fn check_upcoming_plays(queue: Letters) {
   if queue.current() is none { return }
   for _ in rows { expect trial.previous() }
   expect trial.current() == queue.current() and trial.upcoming(count) == rows
+}
+
+// On a copy, chooses ten entries, changing and playing each one's lap, and then goes all the way
+// back.
+fn check_choices_undo(queue: Letters, edit rng: random.Rng) {
+  size = queue.source_entries().size
+  if size == 0 or queue.current() is none { return }
+  var trial = copy queue, before_choices = List<Letters>()
+  for _ in 0..10 {
+    before_choices.push(trial)
+    trial.play_source(rng.below(size))
+    for _ in 0..rng.below(4) { disturb_lap(edit trial, edit rng) }
+  }
+
+  for before in reverse before_choices {
+    while trial.history().size > before.history().size { trial.previous() }
+    count = before.remaining() + 2 * size
+    expect trial.remaining() == before.remaining()
+    expect trial.upcoming(count) == before.upcoming(count)
+  }
+}
+
+// Drags, removes or skips to a source row, if it's one that's there.
+fn disturb_lap(edit queue: Letters, edit rng: random.Rng) {
+  waiting = lap_ids(queue).size
+  first = queue.remaining() - waiting
+  row = first + rng.below(waiting + 2)
+  match rng.below(3) {
+    0 if row < queue.remaining() => queue.drag(row, first + rng.below(waiting))
+    1 if row < queue.remaining() => queue.remove(row)
+    else => if row < queue.upcoming(row + 1).size { queue.skip_to(row) }
+  }
 }
 
 fn edit_source(edit queue: Letters, edit rng: random.Rng) -> Edit {
