@@ -2,7 +2,6 @@
 
 ## Open questions
 - Where does a new entry belong in an unshuffled lap that has a dragged row? It takes the row that it would have had if the waiting entries were in the source's order, so it can be parted from its neighbors. With a b c d e f, b playing and f dragged to the front, an X inserted between d and e gives f c X d e. Keeping it beside a neighbor would give f c d X e, but needs a rule for when that neighbor is the dragged one. It can also come late: with b dragged to the end of a's lap, an X inserted between c and d gives c d X e f b.
-- Should Previous from a chosen entry restore the lap that the choice ended? It doesn't, so one stray tap and Previous can replay what a shuffled lap had played, or lose the rest of a dragged one: with f dragged ahead of b c d e and playing, choosing a and going back leaves nothing upcoming. Restoring it would keep a copy of the lap for each choice.
 
 ## Rules that must always hold
 1. The upcoming list is exactly what I'll hear if I keep pressing Next.
@@ -11,6 +10,7 @@
 4. What I queued by hand plays before the rest, and is never lost unless I remove it.
 5. The history has only what really played, in order, and Previous goes back through it.
 6. Editing my list never interrupts what's playing, and doesn't reshuffle the rest of the lap.
+7. Previous straight after a choice gives me back exactly the upcoming list that I had, unless the choice was the first play.
 
 ## Other rules
 - The history is the way back: Previous makes its last entry current again, and what was current is upcoming again.
@@ -23,7 +23,8 @@
 - A skip passes over source entries, but hand-queued items stay queued.
 - Source rows that are skipped over or removed wait for the next lap, shuffled or not.
 - Previous returns a hand-queued item to the front of the queue, and a source entry to its lap, behind the hand-queued items. It also brings back what a skip passed over.
-- Going back to before a chosen entry or a change of shuffle makes the lap that it began begin earlier. Shuffled, the entry that Previous left goes to its front. Unshuffled, it carries on after the entry that's current again. If it has a dragged or removed row, it keeps its rows as they are, behind the entry that Previous left and, if Previous went to an earlier place, all those in between.
+- Previous from a chosen entry restores the lap that the choice ended, with its order, drags and removals, and the same later laps. That counts as going back into the lap before, and further presses go back through it. It isn't restored if shuffle has changed, which includes shuffling again, or the list was switched, or ten later choices have been in the history at once.
+- Going back to before a change of shuffle, or a choice whose lap isn't restored, makes the lap that it began begin earlier. Shuffled, the entry that Previous left goes to its front. Unshuffled, it carries on after the entry that's current again. If it has a dragged or removed row, it keeps its rows as they are, behind the entry that Previous left and, if Previous went to an earlier place, all those in between.
 - Going back into the lap before forgets any drags and removals in the one that's left. Entries that were added since the lap before ended join it, unless it's unshuffled and they're behind playback. If it's shuffled or has a dragged or removed row, they come last.
 - Going back to before a switch of lists leaves the new list's lap as it is, with its drags and removals.
 - A source entry that's dragged ahead of a hand-queued item becomes hand-queued, with a new id. A hand-queued item can't be dragged behind a source entry.
@@ -33,6 +34,6 @@
 - Shuffled, a new entry joins the current lap at a random row. Later laps keep their order through an edit too, apart from the swap at a lap's start that keeps an entry from playing twice running.
 - An entry that's removed from the source plays on if it's current, and Previous can still reach it, but it's never upcoming again.
 - Unshuffled, playback keeps a removed entry's place through later edits, as the gap that leaves the most entries on the side where they were. If several do, it's the first, since playing an entry again is better than missing one.
-- Unshuffled, Previous to a removed entry carries on at whichever comes first in the source, of the entries that it brings back and those that were still waiting. From a later lap, if none of them is left, it carries on at those that were appended since. If a chosen entry or a change of shuffle has begun a lap since, it carries on at the entry that followed the removed one then, or if that has gone too, at the entry that Previous left.
+- Unshuffled, Previous to a removed entry carries on at whichever comes first in the source, of the entries that it brings back and those that were still waiting. From a later lap, if none of them is left, it carries on at those that were appended since. If a lap that isn't restored has ended since, it carries on at the entry that followed the removed one then, or if that has gone too, at the entry that Previous left.
 - Where `update_source` can't tell from their neighbors which of two equal items was removed, it picks one. `remove_source` says exactly. Equal items that were moved keep their order.
 - `update_source` takes as few items to have moved as it can. Past 100 moves, where dropping one copy of a song and adding a copy of another counts as a move, it may read in more. In a list with many repeats, playback can then jump to another copy's place.

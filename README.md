@@ -41,6 +41,8 @@ A *position* is an index into the source, a *row* is an index into the upcoming 
 | `switch_source(items)` | Changes to another list, from its start. |
 | `trim_history(count)` | Forgets older plays. Otherwise the history keeps growing. |
 
+Previous from an entry that `play_source` chose brings back the lap that the choice ended, unless shuffle has changed or the list was switched since. Only the latest ten choices keep their lap, at 8 bytes for each entry that was waiting. Going back from an older one stays in the lap that it began.
+
 A bad row or position fails with a `Refusal`. Source edits, shuffling and Previous take time in proportion to the source: measured, under a millisecond for 10,000 entries, and about a tenth of a second for a million. `update_source` of a wholly reordered list takes about ten times that, or twenty if it's nearly all repeats.
 
 ## What's proved
@@ -57,13 +59,15 @@ These hold for calls that return, and are checked with items that are Ints or Te
 - Turning shuffle on, or choosing an entry under shuffle, lists every source entry once, counting duplicates separately, apart from the one that playback is on. Each later lap is dealt with every entry once.
 - Under shuffle, inserting, removing, moving or `update_source` drops no waiting entry that's still in the source, gives none a second turn, and keeps their order. Every new entry joins the lap. An unshuffled lap with a dragged or removed row also keeps its waiting entries, in order.
 - However Next, skips, those edits and Previous are mixed, going back over those plays leaves a shuffled lap with the entries that it would have had after just the edits, even across the end of a lap. Those that it already had keep their order.
-- Under shuffle, going back to before a shuffle or a chosen entry puts the source entry that was left at the front of the lap, and takes out only the one that playback returns to.
+- Under shuffle, going back to before a shuffle, or a choice whose lap isn't restored, puts the source entry that was left at the front of the lap, and takes out only the one that playback returns to.
 
 **The history, the source and the modes**
 - Shuffle, repeat and source edits never change the history, the current item, or the hand-queued items and their order. Playback stays on its source entry unless that's removed.
-- Previous makes the history's last entry current. Straight after Next, or a skip to a source row, it restores the whole upcoming list, unless that was the first play.
-- Previous brings back the source entries that Next or a skip took, if they're still in the source, and within a lap it drops none that's waiting. The exception is an entry that an unshuffled list now has behind the one that playback is on.
-- That doesn't hold if a chosen entry, a change of shuffle or a switch of lists has begun a lap since. Then if Previous goes to an earlier place in an unshuffled list, the lap has every entry from there to the place that it left.
+- Previous makes the history's last entry current. Straight after Next, a skip to a source row or a choice, it restores the whole upcoming list, unless that was the first play.
+- After a choice, any edits, and any presses of Next or skips that are then undone, Previous brings back the shuffled or dragged lap that the choice ended. Its waiting entries keep their order, apart from those that have left the source, and none gets a second turn.
+- No more than ten choices keep a lap. A choice gives up an older one's only if there were already ten, and then it's the oldest.
+- Previous brings back the source entries that Next or a skip took, or that were waiting at a choice, if they're still in the source, and within a lap it drops none that's waiting. The exception is an entry that an unshuffled list now has behind the one that playback is on.
+- That doesn't hold if a change of shuffle, a switch of lists or a choice before the latest ten has begun a lap since. Then if Previous goes to an earlier place in an unshuffled list, the lap has every entry from there to the place that it left.
 - `trim_history` keeps the current entry, the newest of the history and the upcoming list.
 - Each edit leaves the source with the items that were asked for, and nothing else changes it. Inserting, removing and moving keep the other entries' ids, and no two source entries share one.
 - Only the calls for them change the repeat mode, or turn shuffle on or off.
@@ -78,6 +82,7 @@ By examples, by random sessions that mix every call, and by one lap of a million
 - That `update_source` recognizes as many old items as it can, and takes as few as it can to have moved, up to 100. Also which of two equal ones it picks. The proofs about an edit cover the entries that it recognized.
 - At which row a new entry joins a lap, and whether it joins an unshuffled one with a dragged or removed row.
 - Where an unshuffled lap carries on once the entry that playback is on has been removed, or once Previous has gone back to a removed one, beyond what's said above.
+- Going back over several choices in a row, on through a restored lap, or from a choice whose own lap had a drag or a removal.
 - That an edit, or a skip of more than one row, leaves the later laps in their order, and that drags and removals last for one lap.
 - Shuffles and the rows of new entries are even, and a shuffled lap doesn't open with the entry that closed the one before.
 - That a hand-queued item's id is its own.

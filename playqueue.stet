@@ -197,17 +197,11 @@ pub fn PlayQueue.skip_to(edit self, row: Int) fails Refusal {
   @play_row(row)
 }
 
-// Plays an entry of the source, and begins a lap from it.
+// Plays an entry of the source, and begins a lap from it. For the latest ten choices, Previous
+// brings back the lap that this ends.
 pub fn PlayQueue.play_source(edit self, position: Int) fails Refusal {
   claim succeeds == (0 <= position < old @source.entries.size)
-
-  claim if succeeds {
-    identical(@played, old @played + [@source_entries()[position]])
-      and @source.playing_id() == @source_entries()[position].id
-      and @source.has_begun_lap()
-  } else {
-    identical(self, old self)
-  }
+  claim if succeeds { @has_chosen(old self, position) } else { identical(self, old self) }
 
   @check_position(position)
   @played.push(@source.play_position(position))
@@ -302,7 +296,7 @@ pub fn PlayQueue.set_repeat(edit self, repeat: Repeat) {
 // already on, it shuffles again. Pass a fresh random number, which decides the later laps too.
 pub fn PlayQueue.shuffle(edit self, random_number: i128) {
   claim @is_shuffled() and @source.has_whole_lap_ahead()
-  claim @source.order == lap_order.shuffle_from(random_number) and @source.has_begun_lap()
+  claim @source.order == lap_order.shuffle_from(random_number) and @source.has_restarted()
 
   @source.restart(lap_order.shuffle_from(random_number))
 }
@@ -310,7 +304,7 @@ pub fn PlayQueue.shuffle(edit self, random_number: i128) {
 // Carries on in the source's order, after the latest source entry to play.
 pub fn PlayQueue.unshuffle(edit self) {
   claim if (old self).is_shuffled() {
-    @source.order is :listed and @source.has_begun_lap()
+    @source.order is :listed and @source.has_restarted()
   } else {
     identical(self, old self)
   }
@@ -397,7 +391,7 @@ pub fn PlayQueue.update_source<Item: Key + Owned + Copy>(edit self, items: [Item
 // Switches to another list, which plays from its start after the hand-queued items.
 pub fn PlayQueue.switch_source(edit self, items: [Item]) {
   claim identical(items_of(@source.entries), items)
-  claim @source.playing_id() is none and @source.has_begun_lap()
+  claim @source.playing_id() is none and @source.has_restarted()
   claim if not @is_shuffled() { identical(@source.rest_of_lap(), @source.entries) }
 
   @source.absorb(@maker.make_all(items))
@@ -454,12 +448,16 @@ spec fn items_of<Item: Owned + Copy>(entries: [Entry<Item>]) -> [Item] {
 // Returns the upcoming list as far as the end of this lap.
 pub spec fn PlayQueue.rows(self) -> [Entry<Item>] { @queued.items() + @source.rest_of_lap() }
 
+// Whether nothing has happened to the lap of `before`, or to what Previous will undo, but edits.
+pub spec fn PlayQueue.is_edit_of(self, before: PlayQueue<Item>) -> Bool {
+  @has_lap_of(before) and @source.has_steps_of(before.source)
+}
+
 // Whether nothing has happened to the lap or the history of `before`, apart from edits. An entry
 // that's been added has an id that was never used.
-pub spec fn PlayQueue.is_edit_of(self, before: PlayQueue<Item>) -> Bool {
+pub spec fn PlayQueue.has_lap_of(self, before: PlayQueue<Item>) -> Bool {
   identical(@played, before.played)
     and @source.has_absorbed_edit(before.source)
-    and @source.has_steps_of(before.source)
     and @maker.next_id >= before.maker.next_id
     and every id in @source.id_list() {
       before.source.id_list().has(id) or id >= before.maker.next_id
@@ -491,4 +489,13 @@ spec fn PlayQueue.has_played_row(self, before: PlayQueue<Item>, row: Int) -> Boo
       @source.has_played_row(before.source, row - queued.size)
         and @source.playing_id() == @current()?.id
     }
+}
+
+// Whether the source entry at this position is now current, and has begun a lap. What was current
+// in `before` has joined the history.
+spec fn PlayQueue.has_chosen(self, before: PlayQueue<Item>, position: Int) -> Bool {
+  chosen = @source_entries().get(position) else return false
+  identical(@played, before.played + [chosen])
+    and @source.playing_id() == chosen.id
+    and @source.has_chosen(before.source)
 }

@@ -53,7 +53,9 @@ pub fn previous_undoes_choice(edit queue: PlayQueue<Text>, position: Int) fails 
     and identical(queue.current(), (old queue).current())
 
   queue.play_source(position)
+  spec chosen = queue
   queue.previous()
+  proof playqueue.undoing_choice_restores_rows(old queue, position, chosen, queue)
 }
 
 pub type Action =
@@ -80,6 +82,21 @@ pub fn detours_leave_only_edits(edit queue: PlayQueue<Text>, actions: [Action]) 
     act(edit queue, action) catch _ { continue }
     proof playqueue.edits_add_up(old queue, before, queue)
   }
+}
+
+// The same goes for the lap that a choice ended, whatever is played or edited before going back.
+pub fn choice_leaves_only_edits(edit queue: PlayQueue<Text>, position: Int, meanwhile: [Action])
+    fails playqueue.Refusal {
+  require queue.current() is not none
+
+  claim if succeeds { queue.has_lap_of(old queue) }
+
+  queue.play_source(position)
+  spec chosen = queue
+  detours_leave_only_edits(edit queue, meanwhile)
+  spec edited = queue
+  queue.previous()
+  proof playqueue.undoing_choice_leaves_edit(old queue, position, chosen, edited, queue)
 }
 
 fn act(edit queue: PlayQueue<Text>, action: Action) fails playqueue.Refusal {

@@ -57,3 +57,33 @@ pub proof fn going_back_restores_rows<Item: Owned + Copy>(
     source.rewinding_restores_lap(start.source, row - start.queued.size, played.source, back.source)
   }
 }
+
+// Going back from a choice after an edit leaves the old lap, with just the edit.
+pub proof fn undoing_choice_leaves_edit<Item: Owned + Copy>(
+  start: PlayQueue<Item>,
+  position: Int,
+  chosen: PlayQueue<Item>,
+  edited: PlayQueue<Item>,
+  back: PlayQueue<Item>,
+) {
+  require chosen.has_chosen(start, position), edited.is_edit_of(chosen), back.has_gone_back(edited)
+  require chosen.maker.next_id >= start.maker.next_id, back.maker.next_id >= edited.maker.next_id
+
+  claim back.has_lap_of(start)
+
+  source.reopening_leaves_edit(start.source, edited.source, back.source)
+}
+
+// Going straight back from a choice leaves the source's rows as they were.
+pub proof fn undoing_choice_restores_rows<Item: Owned + Copy>(
+  start: PlayQueue<Item>,
+  position: Int,
+  chosen: PlayQueue<Item>,
+  back: PlayQueue<Item>,
+) {
+  require chosen.has_chosen(start, position), back.has_gone_back(chosen)
+
+  claim back.source.plays_like(start.source)
+
+  source.reopening_restores_lap(start.source, chosen.source, back.source)
+}

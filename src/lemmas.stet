@@ -235,13 +235,44 @@ pub proof fn rewinding_leaves_edit<Item: Owned + Copy>(
       rewound.playing_id(),
     )
   } else {
-    returned = within(lap, ids)
-    added = rewound.waiting_ids()[returned.size..]
-    prove rewound.waiting_ids() == returned + added
-    filter_all(returned, id => old_ids.has(id))
-    filter_none(added, id => old_ids.has(id))
-    filter_join(returned, added, id => old_ids.has(id))
+    reopening_leaves_edit(start, edited, rewound)
   }
+}
+
+// Whether the latest step ended the lap of `start`, and that lap hasn't been abandoned.
+pub spec fn Source.can_reopen(self, start: Source<Item>) -> Bool {
+  step = @steps.last() else return false
+  @steps_since_restart > 0
+    and start.entries.size > 0
+    and step.leads_back_to(start, start.waiting.size, ends_lap: true)
+    and every id in @id_list() {
+      start.id_list().has(id) or every older in start.id_list() { older < id }
+    }
+}
+
+// Going back into a lap that had ended leaves just the edits, whatever became of the lap after it.
+pub proof fn reopening_leaves_edit<Item: Owned + Copy>(
+  start: Source<Item>,
+  edited: Source<Item>,
+  rewound: Source<Item>,
+) {
+  require edited.can_reopen(start), rewound.has_rewound(edited)
+
+  claim rewound.has_absorbed_edit(start)
+
+  old_ids = start.id_list()
+  ids = edited.id_list()
+  lap = start.waiting_ids()
+  prove rewound.id_list() == ids
+  prove rewound.order == start.order and rewound.is_on_or_has_lost(start.playing_id())
+  if start.order is :listed { return }
+  prove every id in lap { old_ids.has(id) }
+  returned = within(lap, ids)
+  added = rewound.waiting_ids()[returned.size..]
+  prove rewound.waiting_ids() == returned + added
+  filter_all(returned, id => old_ids.has(id))
+  filter_none(added, id => old_ids.has(id))
+  filter_join(returned, added, id => old_ids.has(id))
 }
 
 // Rows that were taken from a lap are still out of it after an edit, so putting them back in front
@@ -290,11 +321,68 @@ pub proof fn rewinding_restores_lap<Item: Owned + Copy>(
 
   claim rewound.plays_like(start)
 
-  ids = start.id_list()
   rewinding_leaves_edit(start, row, played, played, rewound)
+  prove every id in played.waiting_ids() {
+    row >= start.waiting.size or start.waiting_ids().has(id)
+  }
+
+  rows_come_back(
+    start,
+    min(row + 1, start.waiting.size),
+    row >= start.waiting.size,
+    played,
+    rewound,
+  )
+}
+
+// The same, for a choice.
+pub proof fn reopening_restores_lap<Item: Owned + Copy>(
+  start: Source<Item>,
+  chosen: Source<Item>,
+  rewound: Source<Item>,
+) {
+  require chosen.can_reopen(start), identical(chosen.entries, start.entries)
+  require rewound.has_rewound(chosen), rewound.has_lost_no_turn(chosen)
+
+  claim rewound.plays_like(start)
+
+  reopening_leaves_edit(start, chosen, rewound)
+  rows_come_back(start, start.waiting.size, true, chosen, rewound)
+}
+
+// If undoing a step leaves just an edit, and no entry has changed, then no row has.
+proof fn rows_come_back<Item: Owned + Copy>(
+  start: Source<Item>,
+  taken: Int,
+  ends_lap: Bool,
+  played: Source<Item>,
+  rewound: Source<Item>,
+) {
+  require played.steps.last() is some(step) and step.leads_back_to(start, taken, ends_lap)
+  require played.steps_since_restart > 0, identical(played.entries, start.entries)
+  require if ends_lap {
+    taken == start.waiting.size and start.entries.size > 0
+  } else {
+    taken > 0 and every id in played.waiting_ids() { start.waiting_ids().has(id) }
+  }
+
+  require rewound.has_rewound(played), rewound.has_lost_no_turn(played)
+  require rewound.has_absorbed_edit(start)
+
+  claim rewound.plays_like(start)
+
+  ids = start.id_list()
   prove rewound.id_list() == ids
   prove rewound.place.position() == start.place.position()
   if start.order is :listed {
+    if start.place is :before(gap) {
+      prove if gap < ids.size { start.waiting_ids()[..taken][0] == ids[gap] }
+      prove if gap < ids.size { rewound.has_kept_turn(gap) }
+      prove rewound.place.following() <= gap
+      prove every position in 0..gap { not start.waiting_ids().has(ids[position]) }
+      prove rewound.place.following() >= gap
+    }
+
     prove rewound.place == start.place
   } else {
     filter_all(start.waiting_ids(), id => ids.has(id))

@@ -8,10 +8,12 @@ type Step {
   on: Id?,
   following: Id?,
   was_at_start: Bool,
-  // The entries that this step took from the lap that it began in.
+  // The entries that this step took from the lap that it began in. A choice keeps all that were
+  // waiting, until that lap is abandoned.
   taken: List<Id>,
-  // That lap, if the step ran past the end of it.
+  // That lap, if the step ran past the end of it or was a choice.
   ended: EndedLap?,
+  is_choice: Bool,
 }
   claim @taken.all_distinct(id => id)
   claim if @on is some(id) { not @was_at_start and not @taken.has(id) }
@@ -23,8 +25,10 @@ type Step {
 type EndedLap { order: Order, newest: Id }
 
 // Records a step that's about to take this lap's first `taken` rows.
-fn Source.record_step(edit self, taken: Size, ends_lap: Bool) {
-  claim @has_recorded_step(old self, taken, ends_lap)
+fn Source.record_step(edit self, taken: Size, ends_lap: Bool, is_choice: Bool = false) {
+  proved require not is_choice or @choices_since_restart < max_choices
+
+  claim @has_recorded_step(old self, taken, ends_lap, is_choice)
 
   step = Step {
     on: @place.position().map(position => @entries[position].id),
@@ -36,10 +40,12 @@ fn Source.record_step(edit self, taken: Size, ends_lap: Bool) {
     } else {
       none
     },
+    is_choice,
   }
 
   @steps.push(step)
   @steps_since_restart += 1
+  if is_choice { @choices_since_restart += 1 }
 }
 
 // Undoes the latest play of a source entry.
@@ -55,6 +61,7 @@ pub fn Source.rewind(edit self) {
   if @steps_since_restart == 0 { return @begin_lap_earlier(place) }
 
   @steps_since_restart -= 1
+  if step.is_choice { @choices_since_restart -= 1 }
   returned = step.taken.filter_map(id => position_of.get(id))
   proof locating_keeps_ids(step.taken, position_of, @id_list())
   prove every position, each in @entries { step.taken.has(each.id) == returned.has(position) }
@@ -175,10 +182,12 @@ pub fn Source.keep_last_steps(edit self, count: Size) {
     ..old self,
     steps: (old @steps)[old @steps.size - count..],
     steps_since_restart: min(old @steps_since_restart, count),
+    choices_since_restart: @choices_since_restart,
   })
 
   @steps.remove_range(0, @steps.size - count)
   @steps_since_restart = min(@steps_since_restart, count)
+  @choices_since_restart = @steps.last_items(@steps_since_restart).count(step => step.is_choice)
 }
 
 // Returns where playback was before this step, or none if the entries around it have gone.
@@ -196,16 +205,32 @@ pub spec fn Source.has_steps_of(self, other: Source<Item>) -> Bool {
 
 // Whether this has one more step than `before`, which says how to get back there after taking its
 // first `taken` rows.
-spec fn Source.has_recorded_step(self, before: Source<Item>, taken: Int, ends_lap: Bool) -> Bool {
+spec fn Source.has_recorded_step(
+  self,
+  before: Source<Item>,
+  taken: Int,
+  ends_lap: Bool,
+  is_choice: Bool,
+) -> Bool {
   step = @steps.last() else return false
   identical(@steps, before.steps + [step])
     and @steps_since_restart == before.steps_since_restart + 1
-    and step.on == before.playing_id()
-    and step.following == before.id_list().get(before.place.following())
-    and step.was_at_start == (before.place == :before(0))
+    and step.is_choice == is_choice
+    and step.leads_back_to(before, taken, ends_lap)
+}
+
+spec fn Step.leads_back_to<Item: Owned + Copy>(
+  self,
+  before: Source<Item>,
+  taken: Int,
+  ends_lap: Bool,
+) -> Bool {
+  @on == before.playing_id()
+    and @following == before.id_list().get(before.place.following())
+    and @was_at_start == (before.place == :before(0))
     and 0 <= taken <= before.waiting.size
-    and step.taken == before.waiting_ids()[..taken]
-    and match step.ended {
+    and @taken == before.waiting_ids()[..taken]
+    and match @ended {
       none => not ends_lap or before.entries.is_empty()
       some(lap) => ends_lap
         and lap.order == before.order
@@ -222,7 +247,12 @@ pub spec fn Source.has_played_row(self, before: Source<Item>, row: Int) -> Bool 
   size = before.entries.size
   row >= 0
     and identical(@entries, before.entries)
-    and @has_recorded_step(before, min(row + 1, before.waiting.size), not is_in_lap)
+    and @has_recorded_step(
+      before,
+      min(row + 1, before.waiting.size),
+      not is_in_lap,
+      is_choice: false,
+    )
     and if is_in_lap {
       @order == before.order and @waiting_ids() == before.waiting_ids()[row + 1..]
     } else {

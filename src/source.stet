@@ -1,7 +1,7 @@
 // The source list, and how far playback has got through it. A lap is one pass through the list. A
 // position counts entries in the list's own order, and a row counts them in the order they'll play.
 
-part edits, lemmas, rewind
+part choices, edits, lemmas, rewind
 
 import random
 import ./entry { Entry, Id }
@@ -48,6 +48,7 @@ pub type Source<Item: Owned + Copy> {
   // One for each play that can be undone. A restart abandons the laps of the steps before it.
   steps: List<Step> = [],
   steps_since_restart: Size = 0,
+  choices_since_restart: Size = 0,
 }
   // An id names one entry, which is how edits and steps recognize it.
   claim @entries.all_distinct(each => each.id)
@@ -67,6 +68,15 @@ pub type Source<Item: Owned + Copy> {
     and every at in @steps.size - @steps_since_restart..@steps.size {
       if @steps[at].ended is some(lap) { lap.order.is_shuffled() == @order.is_shuffled() }
     }
+
+  // Only the latest few choices keep the lap that they ended.
+  claim @choices_since_restart <= max_choices
+  claim @steps_since_restart <= @steps.size
+    and @choices_since_restart
+      == @steps[@steps.size - @steps_since_restart..].count(step => step.is_choice)
+  claim every at in 0..@steps.size - @steps_since_restart {
+    if @steps[at].is_choice { @steps[at].taken.is_empty() }
+  }
 
   // Nothing else changes what Previous will undo.
   claim every pub method except [play_row, play_position, restart, rewind, keep_last_steps] {
@@ -125,19 +135,6 @@ pub fn Source.play_row(edit self, row: Int) -> Entry<Item> {
   @record_step(taken: @waiting.size, ends_lap: true)
   @begin_later_lap(beyond / @entries.size)
   @play_waiting(beyond % @entries.size)
-}
-
-// Plays the entry at a position, and begins a lap from there.
-pub fn Source.play_position(edit self, position: Size) -> Entry<Item> {
-  require position < @entries.size
-
-  claim @has_begun_lap() and @playing_id() == @entries[position].id
-  claim identical(@steps[..@steps.size - 1], old @steps)
-    and @steps.last()?.on == (old self).playing_id()
-
-  @record_step(taken: 0, ends_lap: false)
-  @restart_at(:on(position), @order.next())
-  @entries[position]
 }
 
 pub fn Source.move_row(edit self, from: Size, to: Size) {
@@ -206,24 +203,32 @@ fn Source.later_lap(self, skipped: Int) -> List<Size> {
   @order.later_lap(skipped, @waiting.last() else @place.position(), @ids())
 }
 
-// Begins a lap from where playback is. A shuffled one has every other entry, and a listed one has
-// the entries that follow.
+// Begins a lap from where playback is, and abandons those before it.
 pub fn Source.restart(edit self, order: Order) {
   proved require order is not :rearranged
 
-  claim @order == order and @has_begun_lap()
-  claim @place == old @place and identical(@steps, old @steps)
+  claim @order == order and @has_restarted()
+  claim @place == old @place and @steps.size == old @steps.size and @has_kept_steps(old @steps)
 
-  @restart_at(@place, order)
+  while @choices_since_restart > 0 {
+    decreases @choices_since_restart
+    invariant @steps.size == old @steps.size and @has_kept_steps(old @steps)
+
+    @abandon_oldest_choice()
+  }
+
+  @steps_since_restart = 0
+  @begin_lap(@place, order)
 }
 
-fn Source.restart_at(edit self, place: Place, order: Order) {
+// A shuffled lap begins with every other entry, and a listed one with the entries that follow.
+fn Source.begin_lap(edit self, place: Place, order: Order) {
   proved require place.is_within(@entries.size)
+  proved require @steps_since_restart == 0 or order.is_shuffled() == @order.is_shuffled()
 
   @waiting = still_to_play(order.lap(@ids()), place, order, @entries.size)
   @place = place
   @order = order
-  @steps_since_restart = 0
 }
 
 // Returns these rows, apart from the entry that playback is on. A listed lap has no order of its
@@ -292,9 +297,11 @@ pub spec fn Source.is_on_or_has_lost(self, entry: Id?) -> Bool {
 
 // Whether a lap has just begun from where playback is, and none of it has been played or changed.
 pub spec fn Source.has_begun_lap(self) -> Bool {
-  @steps_since_restart == 0
-    and (@order is :listed or @order.is_shuffled() and @has_whole_lap_ahead())
+  @order is :listed or @order.is_shuffled() and @has_whole_lap_ahead()
 }
+
+// Whether a lap has just begun, and Previous can't reopen any before it.
+pub spec fn Source.has_restarted(self) -> Bool { @steps_since_restart == 0 and @has_begun_lap() }
 
 // Whether every entry is waiting, apart from the one that playback is on.
 pub spec fn Source.has_whole_lap_ahead(self) -> Bool {

@@ -1,6 +1,6 @@
 // Going back from a chosen source entry.
 import playqueue { PlayQueue }
-import ./letters { Letters, picture, playing }
+import ./letters { Letters, picture, playing, sorted, spelled }
 
 test "Previous undoes a stray tap late in a shuffled lap" (seed: u64, first: u8, second: u8) {
   var queue = PlayQueue<Int>.new(List.filled_by(50, item => item))
@@ -66,4 +66,83 @@ test "going back from a chosen entry to a removed one brings back the rest of it
   queue.move_source(1, 4)
   queue.previous()
   expect picture(queue) == "a[b]defc"
+}
+
+// Chooses the first entry several times, and goes back over those choices.
+fn choose_and_return(edit queue: Letters, choices: Size) {
+  for _ in 0..choices { queue.play_source(0) }
+  for _ in 0..choices { queue.previous() }
+}
+
+test "only the latest ten choices bring their lap back" {
+  (later, expected) = each((9, "a[f]bcde"), (10, "a[f]"), (25, "a[f]"))
+  var queue = chosen_after_drag()
+  choose_and_return(edit queue, later)
+  queue.previous()
+  expect picture(queue) == expected
+}
+
+test "a choice that was undone doesn't count toward the ten" {
+  var queue = chosen_after_drag()
+  for _ in 0..20 { choose_and_return(edit queue, 1) }
+  queue.previous()
+  expect picture(queue) == "a[f]bcde"
+}
+
+test "going back from an older choice skips nothing, even once its lap has been changed" {
+  (change, expected) = each(("remove", "[a]bcdeg"), ("drag", "[a]bcdegf"))
+  var queue = playing("abcdefg")
+  queue.play_source(4)
+  if change == "remove" { queue.remove(0) } else { queue.drag(1, 0) }
+  choose_and_return(edit queue, 10)
+  queue.previous()
+  expect picture(queue) == expected
+}
+
+test "going back from an older choice under shuffle keeps the lap that it began" (seed: u64) {
+  var queue = playing("abcdef")
+  queue.shuffle(seed)
+  queue.remove(0)
+  queue.play_source(3)
+  listed = spelled(queue.upcoming(9))
+  choose_and_return(edit queue, 10)
+  queue.previous()
+  expect picture(queue) == "[a]d{listed.replace("a", "")}"
+}
+
+test "a trimmed history still has the laps of the choices that it kept" {
+  var queue = playing("abcdef")
+  for _ in 0..12 { queue.play_source(0) }
+  queue.drag(4, 0)
+  queue.play_source(2)
+  queue.trim_history(1)
+  choose_and_return(edit queue, 9)
+  queue.previous()
+  expect picture(queue) == "[a]fbcde"
+}
+
+test "a lap doesn't come back once shuffle has changed" (seed: u64) {
+  var queue = chosen_after_drag()
+  queue.shuffle(seed)
+  var unshuffled = copy queue
+  unshuffled.unshuffle()
+  unshuffled.previous()
+  expect picture(unshuffled) == "a[f]"
+  queue.previous()
+  expect queue.is_shuffled() and sorted(spelled(queue.upcoming(9))) == "abcde"
+}
+
+test "turning off a shuffle that isn't on doesn't stop a lap from coming back" {
+  var queue = chosen_after_drag()
+  queue.unshuffle()
+  queue.previous()
+  expect picture(queue) == "a[f]bcde"
+}
+
+test "a lap doesn't come back once the list has been switched" {
+  var queue = chosen_after_drag()
+  queue.switch_source(['x', 'y', 'z'])
+  queue.drag(2, 0)
+  queue.previous()
+  expect picture(queue) == "a[f]zxy"
 }

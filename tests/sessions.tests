@@ -34,7 +34,10 @@ type Listener {
   undos: List<Undo> = [],
 }
 
-type Undo = give_back(List<Int>) | reopen(Set<Int>)
+type Undo =
+  | give_back(List<Int>)
+  | reopen(Set<Int>)
+  | unchoose(had_turn: Set<Int>, has_rearranged: Bool)
 
 test "every rule holds throughout a session" (seed: u64) {
   var rng = random.new(seed), listener = Listener {}
@@ -74,8 +77,7 @@ fn Listener.act(edit self, edit queue: Letters, action: Action, edit rng: random
     }
     :play_source => if not queue.source_entries().is_empty() {
       position = rng.below(queue.source_entries().size)
-      @played.push(queue.source_entries()[position])
-      @begin_lap()
+      @choose(queue.source_entries()[position])
       queue.play_source(position)
     }
     :play_next => {
@@ -136,7 +138,17 @@ fn Listener.hear(edit self, queue: Letters, rows: [Entry<Char>]) {
       expect not @had_turn.has(id)
       @had_turn.add(id)
     }
+  } else {
+    @undos.push(:give_back([]))
   }
+}
+
+fn Listener.choose(edit self, entry: Entry<Char>) {
+  @played.push(entry)
+  @undos.push(:unchoose(@had_turn, @has_rearranged))
+  while @undos.count(undo => undo is :unchoose(_, _)) > 10 { @undos.remove(0) }
+  @had_turn = Set.of([entry.id])
+  @has_rearranged = false
 }
 
 fn Listener.go_back(edit self) {
@@ -145,6 +157,10 @@ fn Listener.go_back(edit self) {
   match @undos.pop() {
     some(:give_back(turns)) => @had_turn.retain(id => not turns.has(id))
     some(:reopen(had_turn)) => @had_turn = had_turn
+    some(:unchoose(had_turn, has_rearranged)) => {
+      @had_turn = had_turn
+      @has_rearranged = has_rearranged
+    }
     none => {
       @had_turn.retain(id => id != left.id)
       if @latest_source_id() is some(id) { @had_turn.add(id) }

@@ -48,15 +48,6 @@ test "choosing a source entry carries on from there" {
   expect picture(queue) == "ab[c]Xd"
 }
 
-test "going back from a chosen entry skips nothing, even once its lap has been changed" {
-  (change, expected) = each(("remove", "[a]bcdeg"), ("drag", "[a]bcdegf"))
-  var queue = playing("abcdefg")
-  queue.play_source(4)
-  if change == "remove" { queue.remove(0) } else { queue.drag(1, 0) }
-  queue.previous()
-  expect picture(queue) == expected
-}
-
 test "choosing a source entry under shuffle begins a whole lap with it" (seed: u64) {
   var queue = playing("abcde", 0)
   queue.shuffle(seed)
