@@ -68,13 +68,13 @@ test "a dragged lap keeps its order through edits" {
   expect picture(queue) == "[a]ebcdx"
 }
 
-test "in a dragged lap, a new entry takes the row that it would have had without the drag" {
+test "in a dragged lap, a new entry goes beside a neighbor that wasn't dragged" {
   (position, expected) = each(
     (1, "a[b]fcde"),
-    (2, "a[b]Xfcde"),
-    (3, "a[b]fXcde"),
-    (4, "a[b]fcXde"),
-    (5, "a[b]fcdXe"),
+    (2, "a[b]fXcde"),
+    (3, "a[b]fcXde"),
+    (4, "a[b]fcdXe"),
+    (5, "a[b]fcdeX"),
     (6, "a[b]fcdeX"),
   )
 
@@ -82,6 +82,50 @@ test "in a dragged lap, a new entry takes the row that it would have had without
   queue.drag(3, 0)
   queue.insert_source(position, ['X'])
   expect picture(queue) == expected
+}
+
+test "new entries stay beside their neighbors through several edits" {
+  var queue = playing("abcdef", 2)
+  queue.drag(3, 0)
+  queue.insert_source(4, ['X'])
+  expect picture(queue) == "a[b]fcdXe"
+  queue.insert_source(7, ['Y'])
+  expect picture(queue) == "a[b]fcdXeY"
+  queue.insert_source(2, ['Z'])
+  expect picture(queue) == "a[b]fZcdXeY"
+}
+
+test "new entries don't follow a neighbor that was dragged to the end" {
+  var queue = playing("abcdef")
+  queue.drag(0, 4)
+  if each(false, true) {
+    queue.update_source("abXYcZdef".char_list())
+  } else {
+    queue.insert_source(2, ['X', 'Y'])
+    expect picture(queue) == "[a]XYcdefb"
+    queue.insert_source(5, ['Z'])
+  }
+
+  expect picture(queue) == "[a]XYcZdefb"
+}
+
+test "new entries go last if every waiting row was dragged" {
+  var queue = playing("abc")
+  queue.drag(0, 1)
+  queue.drag(0, 1)
+  queue.insert_source(each(1, 2, 3), ['X', 'Y'])
+  expect picture(queue) == "[a]bcXY"
+}
+
+test "a lap that Previous reopens remembers its own drags, and not those of the lap after it" {
+  var queue = playing("abcdef")
+  queue.set_repeat(:all)
+  queue.drag(0, 4)
+  if each(false, true) { queue.play_source(0) } else { queue.skip_to(5) }
+  queue.drag(1, 4)
+  queue.previous()
+  queue.insert_source(2, ['X'])
+  expect picture(queue, 6) == "[a]Xcdefb"
 }
 
 test "while a dragged entry plays, a new one joins the lap if it follows any that's waiting" {
