@@ -1,7 +1,7 @@
 # Notes
 
 ## Open questions
-- Where does a new entry belong in an unshuffled lap that has a dragged row? It takes the row that it would have had if the waiting entries were in the source's order, so it can be parted from its neighbors. With a b c d e f, b playing and f dragged to the front, an X inserted between d and e gives f c X d e. Keeping it beside a neighbor would give f c d X e, but needs a rule for when that neighbor is the dragged one. It can also come late: with b dragged to the end of a's lap, an X inserted between c and d gives c d X e f b.
+None.
 
 ## Rules that must always hold
 1. The upcoming list is exactly what I'll hear if I keep pressing Next.
@@ -11,6 +11,7 @@
 5. The history has only what really played, in order, and Previous goes back through it.
 6. Editing my list never interrupts what's playing, and doesn't reshuffle the rest of the lap.
 7. Previous straight after a choice gives me back exactly the upcoming list that I had, unless the choice was the first play.
+8. Adding to my list never reorders the rows that were already waiting.
 
 ## Other rules
 - The history is the way back: Previous makes its last entry current again, and what was current is upcoming again.
@@ -30,7 +31,8 @@
 - A source entry that's dragged ahead of a hand-queued item becomes hand-queued, with a new id. A hand-queued item can't be dragged behind a source entry.
 - Drags and removals of source rows last until the lap ends or shuffle changes.
 - Unshuffled, playback follows the current entry when it's moved, and an entry that's added behind it waits for the next lap. Once a source row has been dragged or removed, the lap keeps the listener's order, and moves in the source show from the next lap.
-- A new entry joins such a lap if it comes after the current entry in the source, or after any that's waiting. One that's added just behind playback waits for the next lap, even after Previous. The open questions say at which row.
+- A new entry joins such a lap if it comes after the current entry in the source, or after any that's waiting. One that's added just behind playback waits for the next lap, even after Previous.
+- There it goes straight after the nearest entry before it in the source that's waiting and wasn't itself dragged in this lap. If there's none, it goes straight before the nearest such entry after it, or else last. Entries that are added together keep the source's order. A row that's dropped where it was hasn't been dragged.
 - Shuffled, a new entry joins the current lap at a random row. Later laps keep their order through an edit too, apart from the swap at a lap's start that keeps an entry from playing twice running.
 - An entry that's removed from the source plays on if it's current, and Previous can still reach it, but it's never upcoming again.
 - Unshuffled, playback keeps a removed entry's place through later edits, as the gap that leaves the most entries on the side where they were. If several do, it's the first, since playing an entry again is better than missing one.

@@ -80,7 +80,7 @@ These hold for calls that return, and are checked with items that are Ints or Te
 ## What's only tested
 By examples, by random sessions that mix every call, and by one lap of a million entries:
 - That `update_source` recognizes as many old items as it can, and takes as few as it can to have moved, up to 100. Also which of two equal ones it picks. The proofs about an edit cover the entries that it recognized.
-- At which row a new entry joins a lap, and whether it joins an unshuffled one with a dragged or removed row.
+- Whether a new entry joins an unshuffled lap with a dragged or removed row, and that it then goes beside its nearest waiting neighbor that wasn't dragged.
 - Where an unshuffled lap carries on once the entry that playback is on has been removed, or once Previous has gone back to a removed one, beyond what's said above.
 - Going back over several choices in a row, on through a restored lap, or from a choice whose own lap had a drag or a removal.
 - That an edit, or a skip of more than one row, leaves the later laps in their order, and that drags and removals last for one lap.

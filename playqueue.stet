@@ -90,7 +90,7 @@ pub type PlayQueue<Item: Owned + Copy> {
 
   // Nothing else makes a lap stop following the source's order. Previous can reopen one that had.
   claim every pub method except [drag, remove, previous] {
-    old @source.order is :rearranged or @source.order is not :rearranged
+    old @source.order is :rearranged(_) or @source.order is not :rearranged(_)
   }
 
 // Nothing is current until the first call of `next`.

@@ -17,6 +17,10 @@ pub fn Source.absorb(edit self, take entries: List<Entry<Item>>) {
 
   proof moving_adds_no_repeats(@waiting.items(), moved_to, came_from)
   prove every position in kept { came_from[position] is not none }
+  prove every position, origin in came_from { added.has(position) == (origin is none) } by {
+    prove positions(0, entries.size)[position] == position
+  }
+
   prove is_matching(came_from, moved_to, @id_list(), entries.map(each => each.id))
 
   place: Place = if @place is :on(was) and moved_to[was] is some(position) {
@@ -46,13 +50,13 @@ pub spec fn Source.has_absorbed_edit(self, before: Source<Item>) -> Bool {
 
   @order == before.order and @is_on_or_has_lost(before.playing_id()) and match @order {
     :listed => true
-    :rearranged => keeps_lap
+    :rearranged(_) => keeps_lap
     :shuffled(_) => keeps_lap and takes_in_new
   }
 }
 
 // Mixes the positions that are still waiting with the new ones that join this lap. In a shuffle
-// they all join, at random. Otherwise they go by the list's order, unless playback is past them.
+// they all join, at random. Otherwise they go beside their neighbors, unless playback is past them.
 fn slots<Item: Owned + Copy>(
   kept: [Size],
   added: [Size],
@@ -79,7 +83,33 @@ fn slots<Item: Owned + Copy>(
 
   reached = place.first_ahead(kept)
   joining = added.filter(position => position >= reached)
-  (kept + joining).sorted()
+  var mixed = (kept + joining).sorted()
+  if order is :rearranged(dragged) and not joining.is_empty() {
+    // The sort is stable, so a kept entry and the new ones that share its row stay in list order.
+    rows = nearest_rows(kept, dragged, entries)
+    mixed.sort_by_int(position => rows[position])
+  }
+
+  mixed
+}
+
+// Returns a row of `kept` for each position. One that isn't kept gets the row of the nearest kept
+// entry before it that wasn't dragged, or else of the nearest after it, or else a row past the end.
+fn nearest_rows<Item: Owned + Copy>(
+  kept: [Size],
+  dragged: Set<Id>,
+  entries: [Entry<Item>],
+) -> List<Size> {
+  own_rows = inverse(kept.map(position => some(position)), entries.size)
+  first = kept.filter(position => not dragged.has(entries[position].id)).min()
+  var neighbor = if first is some(position) { own_rows[position] } else { none }
+  var rows = List<Size>()
+  for position, own_row in own_rows {
+    if own_row is not none and not dragged.has(entries[position].id) { neighbor = own_row }
+    rows.push(own_row else neighbor else kept.size)
+  }
+
+  rows
 }
 
 // Leaves each new entry in its slot, and fills the other slots with the kept entries, in order.

@@ -5,7 +5,7 @@ import random
 import ./entry { Id }
 
 // A rearranged lap began in the list's order, and then had a row dragged or removed.
-pub type Order = listed | rearranged | shuffled(seed: u64)
+pub type Order = listed | rearranged(dragged: Set<Id>) | shuffled(seed: u64)
 
 pub fn Order.is_shuffled(self) -> Bool { self is :shuffled(_) }
 
@@ -18,7 +18,7 @@ pub fn shuffle_from(number: i128) -> Order {
 // Returns the order of the lap that comes next, once `skipped` laps have been passed over.
 pub fn Order.next(self, skipped: Int = 0) -> Order {
   match self {
-    :listed | :rearranged => :listed
+    :listed | :rearranged(_) => :listed
     :shuffled(seed) => :shuffled(seed +% u64.wrap(skipped) +% 1)
   }
 }

@@ -256,7 +256,7 @@ pub spec fn Source.has_played_row(self, before: Source<Item>, row: Int) -> Bool 
     and if is_in_lap {
       @order == before.order and @waiting_ids() == before.waiting_ids()[row + 1..]
     } else {
-      @order is not :rearranged
+      @order is not :rearranged(_)
         and size > 0
         and @waiting.items() == before.later_lap(beyond / size)[beyond % size + 1..]
     }

@@ -143,6 +143,7 @@ pub fn Source.move_row(edit self, from: Size, to: Size) {
   if from == to { return }
   position = @take_row(from)
   @waiting.insert(to, position)
+  if edit @order is :rearranged(dragged) { dragged.add(@entries[position].id) }
 }
 
 // Takes an entry out of this lap, and returns its item.
@@ -154,7 +155,7 @@ pub fn Source.remove_row(edit self, row: Size) -> ignorable Item {
 }
 
 fn Source.take_row(edit self, row: Size) -> Size {
-  if @order is :listed { @order = :rearranged }
+  if @order is :listed { @order = :rearranged(Set()) }
   @waiting.remove(row)
 }
 
@@ -205,7 +206,7 @@ fn Source.later_lap(self, skipped: Int) -> List<Size> {
 
 // Begins a lap from where playback is, and abandons those before it.
 pub fn Source.restart(edit self, order: Order) {
-  proved require order is not :rearranged
+  proved require order is not :rearranged(_)
 
   claim @order == order and @has_restarted()
   claim @place == old @place and @steps.size == old @steps.size and @has_kept_steps(old @steps)

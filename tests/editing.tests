@@ -1,4 +1,5 @@
 import playqueue { PlayQueue }
+import random
 import ./letters { current, picture, playing, press_next, sorted, spelled }
 
 test "an entry that's inserted ahead plays in this lap, and one that's behind waits for the next" {
@@ -142,6 +143,25 @@ test "a new entry just after the current one joins a lap whose first rows were r
   queue.remove(0)
   queue.insert_source(2, ['X'])
   expect picture(queue) == "a[b]Xde"
+}
+
+test "a new version that only adds items reorders no row, even among duplicates" (seed: u64) {
+  var queue = playing("abacabca", 2), rng = random.new(seed)
+  match each("listed", "in a gap", "dragged", "shuffled") {
+    "in a gap" => queue.remove_source(1)
+    "dragged" => queue.drag(4, 1)
+    "shuffled" => queue.shuffle(seed)
+    else => {}
+  }
+
+  before = queue.upcoming(queue.remaining())
+  var version = spelled(queue.source_entries()).char_list()
+  for _ in 0..rng.below(9) {
+    version.insert(rng.below(version.size + 1), "abc".char_list()[rng.below(3)])
+  }
+
+  queue.update_source(version)
+  expect queue.upcoming(queue.remaining()).filter(entry => before.has(entry)) == before
 }
 
 test "edits don't reshuffle a lap" (seed: u64) {
