@@ -96,6 +96,52 @@ test "going back to a removed entry brings back what a skip passed over" {
   expect picture(queue) == expected
 }
 
+test "going back to a removed entry loses nothing, though shuffle has been on since" (seed: u64) {
+  (version, expected) = each(
+    ("adefc", "a[b]defc"),
+    ("adef", "a[b]def"),
+    // The entry that Previous leaves is now the first, or has gone.
+    ("aedfc", "a[b]edfc"),
+    ("afc", "a[b]fc"),
+  )
+
+  var queue = playing("abcdef", 2)
+  queue.skip_to(2)
+  queue.shuffle(seed)
+  queue.unshuffle()
+  queue.update_source(version.char_list())
+  queue.previous()
+  expect picture(queue) == expected
+}
+
+test "a dragged lap also gets back what a skip passed over before shuffle was on" {
+  var queue = playing("abcdefg", 2)
+  queue.skip_to(2)
+  queue.shuffle(1)
+  queue.unshuffle()
+  queue.drag(1, 0)
+  for _ in 0..2 { queue.remove_source(1) }
+  queue.previous()
+  expect picture(queue) == "a[b]degf"
+}
+
+test "going back to a removed entry keeps the chosen one, if the old lap isn't restored" {
+  var queue = playing("abcdef", 2)
+  queue.play_source(4)
+  if each(false, true) {
+    queue.shuffle(1)
+    queue.unshuffle()
+  } else {
+    for _ in 0..10 { queue.play_source(0) }
+    for _ in 0..10 { queue.previous() }
+  }
+
+  queue.remove_source(1)
+  queue.move_source(1, 4)
+  queue.previous()
+  expect picture(queue) == "a[b]efc"
+}
+
 test "going back to a removed entry of the last lap brings back the rest of that lap" {
   (version, expected) = each(("adef", "a[b]def"), ("adefc", "a[b]defc"))
   var queue = playing("abcdef", 2)
