@@ -468,7 +468,9 @@ pub spec fn PlayQueue.has_lap_of(self, before: PlayQueue<Item>) -> Bool {
 spec fn PlayQueue.has_gone_back(self, before: PlayQueue<Item>) -> Bool {
   identical(@played, before.history())
     and if before.current()?.origin == :source {
-      @source.has_rewound(before.source) and @source.has_lost_no_turn(before.source)
+      @source.has_rewound(before.source)
+        and @source.has_lost_no_turn(before.source)
+        and @source.has_passed_nothing(before.source)
     } else {
       identical(@source, before.source)
     }

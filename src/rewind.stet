@@ -54,6 +54,7 @@ pub fn Source.rewind(edit self) {
 
   claim @has_rewound(old self)
   claim @has_lost_no_turn(old self)
+  claim @has_passed_nothing(old self)
 
   step = @steps.pop() else panic("each source entry that played has a step")
   position_of = positions_by_id(@entries)
@@ -305,6 +306,24 @@ pub spec fn Source.has_lost_no_turn(self, before: Source<Item>) -> Bool {
       @has_kept_turn(position)
     }
   }
+}
+
+// Whether going back from `before` to an abandoned lap, unshuffled and with no entry to be on, has
+// left playback ahead of all that's still to play, wherever edits have put it.
+pub spec fn Source.has_passed_nothing(self, before: Source<Item>) -> Bool {
+  step = before.steps.last() else return false
+  if before.steps_since_restart > 0 or @order.is_shuffled() or @place is :on(_) { return true }
+  every position, each in @entries {
+    if step.following == each.id or before.owes_turn(step, position) {
+      @place.following() <= position
+    }
+  }
+}
+
+// Whether a step took the entry at this position, or playback is on it, or it's waiting.
+spec fn Source.owes_turn(self, step: Step, position: Size) -> Bool {
+  id = @id_list().get(position) else return false
+  step.taken.has(id) or @place == :on(position) or @waiting.items().has(position)
 }
 
 // Whether an entry is waiting or playing, or else a listed lap is on a later one.
