@@ -1,7 +1,9 @@
 # Notes
 
 ## Open questions
-None.
+Both are about Previous to a removed entry, unshuffled, when a lap that isn't restored has ended since.
+- Which entries does a choice take? It's read as only the chosen one, since its old lap is gone. With a b c d e f and b playing, choose e, turn shuffle on and off, remove b and move c to the end. Previous gives e f c, where a skip to e gives d e f c.
+- Does the rule cover a lap with a dragged or removed row? It's read as doing so. That lap gains all that lies between the place where it carries on and the entry that Previous leaves. So a waiting entry that was moved to the source's start comes first, with the played ones that follow it, and a skipped one that was moved to the end waits for the next lap.
 
 ## Rules that must always hold
 1. The upcoming list is exactly what I'll hear if I keep pressing Next.
@@ -36,6 +38,7 @@ None.
 - Shuffled, a new entry joins the current lap at a random row. Later laps keep their order through an edit too, apart from the swap at a lap's start that keeps an entry from playing twice running.
 - An entry that's removed from the source plays on if it's current, and Previous can still reach it, but it's never upcoming again.
 - Unshuffled, playback keeps a removed entry's place through later edits, as the gap that leaves the most entries on the side where they were. If several do, it's the first, since playing an entry again is better than missing one.
-- Unshuffled, Previous to a removed entry carries on at whichever comes first in the source, of the entries that it brings back and those that were still waiting. From a later lap, if none of them is left, it carries on at those that were appended since. If a lap that isn't restored has ended since, it carries on at the entry that followed the removed one then, or if that has gone too, at the entry that Previous left.
+- Unshuffled, Previous to a removed entry carries on at whichever comes first in the source, of the entries that it brings back and those that were still waiting. From a later lap, if none of them is left, it carries on at those that were appended since.
+- If a lap that isn't restored has ended since, it carries on at whichever comes first in the source, of the entry that followed the removed one then, the entries that the undone play took, the entry that Previous leaves, and those still waiting.
 - Where `update_source` can't tell from their neighbors which of two equal items was removed, it picks one. `remove_source` says exactly. Equal items that were moved keep their order.
 - `update_source` takes as few items to have moved as it can. Past 100 moves, where dropping one copy of a song and adding a copy of another counts as a move, it may read in more. In a list with many repeats, playback can then jump to another copy's place.

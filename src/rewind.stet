@@ -59,13 +59,15 @@ pub fn Source.rewind(edit self) {
   step = @steps.pop() else panic("each source entry that played has a step")
   position_of = positions_by_id(@entries)
   place = step.place_before(position_of)
-  if @steps_since_restart == 0 { return @begin_lap_earlier(place) }
-
-  @steps_since_restart -= 1
-  if step.is_choice { @choices_since_restart -= 1 }
   returned = step.taken.filter_map(id => position_of.get(id))
   proof locating_keeps_ids(step.taken, position_of, @id_list())
   prove every position, each in @entries { step.taken.has(each.id) == returned.has(position) }
+  if @steps_since_restart == 0 {
+    return @begin_lap_earlier(@place_to_carry_on(place, returned))
+  }
+
+  @steps_since_restart -= 1
+  if step.is_choice { @choices_since_restart -= 1 }
   still_ahead = if step.ended is none { @place.following() } else { @entries.size }
   match step.ended {
     some(lap) => @reopen(lap, returned, place)
@@ -85,17 +87,26 @@ pub fn Source.rewind(edit self) {
   }
 }
 
+// Returns where this lap carries on, for a step from before it began. Unshuffled, and with no entry
+// to be on, that has to come before all that's left to play, wherever edits have put it.
+fn Source.place_to_carry_on(self, place: Place?, taken: [Size]) -> Place {
+  there = place else :before(@place.position() else @place.following())
+  if @order.is_shuffled() or there is :on(_) { return there }
+  gap = min(there.first_ahead(taken), there.first_ahead(@waiting.into_list()))
+  :before(min(gap, @place.position() else gap))
+}
+
 // Goes back to a place from before this lap began. A shuffled lap only gains the entry that
 // playback was on, and any other gains all that lies between the two places.
-fn Source.begin_lap_earlier(edit self, place: Place?) {
-  proved require if place is some(there) { there.is_within(@entries.size) }
+fn Source.begin_lap_earlier(edit self, place: Place) {
+  proved require place.is_within(@entries.size)
 
   claim if not @order.is_shuffled() {
     every position in @place.following()..old @place.following() { @has_kept_turn(position) }
   }
 
   var first = @place.position() else @place.following()
-  if place is some(there) and not @order.is_shuffled() { first = min(first, there.following()) }
+  if not @order.is_shuffled() { first = min(first, place.following()) }
   returned = positions(first, @place.following())
   prove every position in first..@place.following() { returned[position - first] == position }
   @put_back(returned, place)
@@ -309,7 +320,7 @@ pub spec fn Source.has_lost_no_turn(self, before: Source<Item>) -> Bool {
 }
 
 // Whether going back from `before` to an abandoned lap, unshuffled and with no entry to be on, has
-// left playback ahead of all that's still to play, wherever edits have put it.
+// left playback before all that's still to play, wherever edits have put it.
 pub spec fn Source.has_passed_nothing(self, before: Source<Item>) -> Bool {
   step = before.steps.last() else return false
   if before.steps_since_restart > 0 or @order.is_shuffled() or @place is :on(_) { return true }
@@ -334,9 +345,14 @@ spec fn Source.has_kept_turn(self, position: Size) -> Bool {
 
 // Whether playback is in the gap that a step left, as far as the entries that remain can show it.
 // A listed lap may carry on earlier, but only at an entry that the step took or that was waiting.
+// If the step's lap was abandoned, any unshuffled lap may, and also at the entry that was playing.
 spec fn Source.is_in_gap_of(self, step: Step, before: Source<Item>) -> Bool {
   if step.was_at_start { return @place == :before(0) }
   is_abandoned = before.steps_since_restart == 0
+  if is_abandoned and not @order.is_shuffled() and before.owes_turn(step, @place.following()) {
+    return true
+  }
+
   if @order is :listed and not is_abandoned and @id_list().get(@place.following()) is some(id) {
     if step.taken.has(id) or step.ended is none and before.waiting.items().has(@place.following()) {
       return true
