@@ -4,8 +4,9 @@
 import random
 import ./entry { Id }
 
-// A rearranged lap began in the list's order, and then had a row dragged or removed.
-pub type Order = listed | rearranged(dragged: Set<Id>) | shuffled(seed: u64)
+// A rearranged lap began in the list's order, and then had a row dragged or removed. Its set is
+// boxed because each play in the history has room for an Order.
+pub type Order = listed | rearranged(dragged: Box<Set<Id>>) | shuffled(seed: u64)
 
 pub fn Order.is_shuffled(self) -> Bool { self is :shuffled(_) }
 

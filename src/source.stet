@@ -155,7 +155,7 @@ pub fn Source.remove_row(edit self, row: Size) -> ignorable Item {
 }
 
 fn Source.take_row(edit self, row: Size) -> Size {
-  if @order is :listed { @order = :rearranged(Set()) }
+  if @order is :listed { @order = :rearranged(Box.of(Set<Id>())) }
   @waiting.remove(row)
 }
 
