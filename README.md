@@ -43,7 +43,7 @@ A *position* is an index into the source, a *row* is an index into the upcoming 
 
 Previous from an entry that `play_source` chose brings back the lap that the choice ended, unless shuffle has changed or the list was switched since. Only the latest ten choices keep their lap, at 8 bytes for each entry that was waiting. Going back from an older one stays in the lap that it began.
 
-A bad row or position fails with a `Refusal`. Source edits, shuffling and Previous take time in proportion to the source: measured, under a millisecond for 10,000 entries, and about a tenth of a second for a million. `update_source` of a wholly reordered list takes about ten times that, or twenty if it's nearly all repeats.
+A bad row or position fails with a `Refusal`. Source edits, shuffling, choosing and Previous take time in proportion to the source: measured, about a millisecond for 10,000 entries, and a tenth or two of a second for a million. `update_source` of a wholly reordered million takes about a second, or two if it's nearly all repeats.
 
 ## What's proved
 These hold for calls that return, and are checked with items that are Ints or Texts. The claims on single calls are in playqueue.stet, and those on several are in proved.stet.
@@ -78,7 +78,7 @@ These hold for calls that return, and are checked with items that are Ints or Te
 - Indexes that aren't proved to be in range.
 
 ## What's only tested
-By examples, by random sessions that mix every call, and by one lap of a million entries:
+By examples, by random sessions that mix every call, and by laps of a million entries:
 - That `update_source` recognizes as many old items as it can, and takes as few as it can to have moved, up to 100. Also which of two equal ones it picks. The proofs about an edit cover the entries that it recognized.
 - Whether a new entry joins an unshuffled lap with a dragged or removed row, and that it then goes beside its nearest waiting neighbor that wasn't dragged.
 - Where an unshuffled lap carries on once the entry that playback is on has been removed, or once Previous has gone back to a removed one, beyond what's said above.
