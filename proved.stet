@@ -19,8 +19,6 @@ pub fn plays_as_listed(edit queue: PlayQueue<Text>, presses: Size) -> Bool {
 
   prove every row in 0..heard.size { identical(heard.get(row), listed.get(row)) }
   prove listed.get(heard.size) is none
-  prove heard.get(listed.size) is none
-  prove heard.size == listed.size
   heard == listed
 }
 

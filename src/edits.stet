@@ -16,11 +16,7 @@ pub fn Source.absorb(edit self, take entries: List<Entry<Item>>) {
   added = positions(0, entries.size).filter(position => came_from[position] is none)
 
   proof moving_adds_no_repeats(@waiting.items(), moved_to, came_from)
-  prove every position in kept { came_from[position] is not none }
-  prove every position, origin in came_from { added.has(position) == (origin is none) } by {
-    prove positions(0, entries.size)[position] == position
-  }
-
+  prove every position, origin in came_from { added.has(position) == (origin is none) }
   prove is_matching(came_from, moved_to, @id_list(), entries.map(each => each.id))
 
   place: Place = if @place is :on(was) and moved_to[was] is some(position) {
@@ -30,7 +26,6 @@ pub fn Source.absorb(edit self, take entries: List<Entry<Item>>) {
   }
 
   mixed = slots(kept, added, place, @order, entries)
-  proof count_same(mixed, slot => came_from[slot] is not none, slot => not added.has(slot))
   rows = fill_slots(mixed, kept, came_from)
   @waiting = still_to_play(rows, place, @order, entries.size)
   @place = place

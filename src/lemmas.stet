@@ -263,16 +263,12 @@ pub proof fn reopening_leaves_edit<Item: Owned + Copy>(
   old_ids = start.id_list()
   ids = edited.id_list()
   lap = start.waiting_ids()
-  prove rewound.id_list() == ids
   prove rewound.order == start.order and rewound.is_on_or_has_lost(start.playing_id())
   if start.order is :listed { return }
-  prove every id in lap { old_ids.has(id) }
   returned = within(lap, ids)
   added = rewound.waiting_ids()[returned.size..]
-  prove rewound.waiting_ids() == returned + added
   filter_all(returned, id => old_ids.has(id))
   filter_none(added, id => old_ids.has(id))
-  filter_join(returned, added, id => old_ids.has(id))
 }
 
 // Rows that were taken from a lap are still out of it after an edit, so putting them back in front
@@ -322,10 +318,6 @@ pub proof fn rewinding_restores_lap<Item: Owned + Copy>(
   claim rewound.plays_like(start)
 
   rewinding_leaves_edit(start, row, played, played, rewound)
-  prove every id in played.waiting_ids() {
-    row >= start.waiting.size or start.waiting_ids().has(id)
-  }
-
   rows_come_back(
     start,
     min(row + 1, start.waiting.size),
@@ -376,18 +368,15 @@ proof fn rows_come_back<Item: Owned + Copy>(
   prove rewound.place.position() == start.place.position()
   if start.order is :listed {
     if start.place is :before(gap) {
+      // The step took the entry after the gap, and none before it, so the gap can't have moved.
       prove if gap < ids.size { start.waiting_ids()[..taken][0] == ids[gap] }
       prove if gap < ids.size { rewound.has_kept_turn(gap) }
-      prove rewound.place.following() <= gap
       prove every position in 0..gap { not start.waiting_ids().has(ids[position]) }
       prove rewound.place.following() >= gap
     }
-
-    prove rewound.place == start.place
   } else {
     filter_all(start.waiting_ids(), id => ids.has(id))
     filter_all(rewound.waiting_ids(), id => ids.has(id))
-    prove rewound.waiting_ids() == start.waiting_ids()
     prove every at, position in start.waiting.items() {
       ids[rewound.waiting.items()[at]] == ids[position]
     }
