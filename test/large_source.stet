@@ -1,10 +1,25 @@
-// Plays a shuffled lap of a million entries, with edits and a Previous partway through. This takes
-// seconds, and would take hours if Next were linear in the source, or an edit quadratic.
+// Runs laps of a million entries. This takes seconds, and would take hours if Next were linear in
+// the source, or an edit quadratic.
 import playqueue { PlayQueue }
 
 const size = 1_000_000
 
 fn main() -> u8 {
+  if not plays_shuffled_lap() {
+    Log.line("the lap didn't play each entry once, as it was listed")
+    return 1
+  }
+
+  if not restores_dragged_lap() {
+    Log.line("the dragged lap didn't come back with the new entries beside their neighbors")
+    return 1
+  }
+
+  0
+}
+
+// Plays a shuffled lap, with edits and a Previous partway through.
+fn plays_shuffled_lap() -> Bool {
   var queue = PlayQueue<Int>.new(List.filled_by(size, item => item))
   queue.shuffle(1)
   for _ in 0..size / 2 { queue.next() }
@@ -21,7 +36,21 @@ fn main() -> u8 {
   var heard = queue.history().map(entry => entry.item)
   if queue.current() is some(entry) { heard.push(entry.item) }
   is_whole = heard.sorted() == List.filled_by(size + 1, item => item)
-  if is_whole and heard[size / 2 - 1..] == listed { return 0 }
-  Log.line("the lap didn't play each entry once, as it was listed")
-  1
+  is_whole and heard[size / 2 - 1..] == listed
 }
+
+// Undoes ten choices in a dragged lap, and then doubles the source.
+fn restores_dragged_lap() -> Bool {
+  var queue = PlayQueue<Int>.new(numbers(0, size))
+  for _ in 0..100 { queue.play_source(0) }
+  queue.drag(size - 2, 0)
+  for position in 0..10 { queue.play_source(position) }
+  for _ in 0..10 { queue.previous() }
+
+  added = numbers(size, 2 * size)
+  queue.insert_source(size / 2, added)
+  expected = [size - 1] + numbers(1, size / 2) + added + numbers(size / 2, size - 1)
+  queue.upcoming(2 * size).map(entry => entry.item) == expected
+}
+
+fn numbers(from: Size, to: Size) -> List<Int> { List.filled_by(to - from, offset => from + offset) }
