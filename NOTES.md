@@ -34,11 +34,11 @@ Both are about Previous to a removed entry, unshuffled, when a lap that isn't re
 - Drags and removals of source rows last until the lap ends or shuffle changes.
 - Unshuffled, playback follows the current entry when it's moved, and an entry that's added behind it waits for the next lap. Once a source row has been dragged or removed, the lap keeps the listener's order, and moves in the source show from the next lap.
 - A new entry joins such a lap if it comes after the current entry in the source, or after any that's waiting. One that's added just behind playback waits for the next lap, even after Previous.
-- There it goes straight after the nearest entry before it in the source that's waiting and wasn't itself dragged in this lap. If there's none, it goes straight before the nearest such entry after it, or else last. Entries that are added together keep the source's order. A row that's dropped where it was hasn't been dragged.
+- In such a lap, a new entry goes straight after the nearest entry before it in the source that's waiting and wasn't itself dragged in this lap. If there's none, it goes straight before the nearest such entry after it, or else last. Entries that are added together keep the source's order. A row that's dropped where it was hasn't been dragged.
 - Shuffled, a new entry joins the current lap at a random row. Later laps keep their order through an edit too, apart from the swap at a lap's start that keeps an entry from playing twice running.
 - An entry that's removed from the source plays on if it's current, and Previous can still reach it, but it's never upcoming again.
 - Unshuffled, playback keeps a removed entry's place through later edits, as the gap that leaves the most entries on the side where they were. If several do, it's the first, since playing an entry again is better than missing one.
 - Unshuffled, Previous to a removed entry carries on at whichever comes first in the source, of the entries that it brings back and those that were still waiting. From a later lap, if none of them is left, it carries on at those that were appended since.
-- If a lap that isn't restored has ended since, it carries on at whichever comes first in the source, of the entry that followed the removed one then, the entries that the undone play took, the entry that Previous leaves, and those still waiting.
+- If a lap that isn't restored has ended since, unshuffled Previous to a removed entry carries on at whichever comes first in the source, of the entry that followed the removed one then, the entries that the undone play took, the entry that Previous leaves, and those still waiting.
 - Where `update_source` can't tell from their neighbors which of two equal items was removed, it picks one. `remove_source` says exactly. Equal items that were moved keep their order.
 - `update_source` takes as few items to have moved as it can. Past 100 moves, where dropping one copy of a song and adding a copy of another counts as a move, it may read in more. In a list with many repeats, playback can then jump to another copy's place.

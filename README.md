@@ -67,7 +67,7 @@ These hold for calls that return, and are checked with items that are Ints or Te
 - After a choice, any edits, and any presses of Next or skips that are then undone, Previous brings back the shuffled or dragged lap that the choice ended. Its waiting entries keep their order, apart from those that have left the source, and none gets a second turn.
 - No more than ten choices keep a lap. A choice gives up an older one's only if there were already ten, and then it's the oldest.
 - Previous brings back the source entries that Next or a skip took, or that were waiting at a choice, if they're still in the source, and within a lap it drops none that's waiting. The exception is an entry that an unshuffled list now has behind the one that playback is on.
-- That doesn't hold if a change of shuffle, a switch of lists or a choice before the latest ten has begun a lap since. Then if Previous goes to an earlier place in an unshuffled list, the lap has every entry from there to the place that it left. If it goes from a source entry to a removed one, playback carries on no later than the entry that followed the removed one, any that the undone Next or skip took, the one that Previous leaves, or any that's waiting.
+- That doesn't hold if a change of shuffle, a switch of lists or a choice that no longer keeps its lap has begun one since. Then if Previous goes to an earlier place in an unshuffled list, the lap has every entry from there to the place that it left. If it goes from a source entry to a removed one, playback carries on no later than the entry that followed the removed one, any that the undone Next or skip took, the one that Previous leaves, or any that's waiting.
 - `trim_history` keeps the current entry, the newest of the history and the upcoming list.
 - Each edit leaves the source with the items that were asked for, and nothing else changes it. Inserting, removing and moving keep the other entries' ids, and no two source entries share one.
 - Only the calls for them change the repeat mode, or turn shuffle on or off.
@@ -80,6 +80,7 @@ These hold for calls that return, and are checked with items that are Ints or Te
 ## What's only tested
 By examples, by random sessions that mix every call, and by laps of a million entries:
 - That `update_source` recognizes as many old items as it can, and takes as few as it can to have moved, up to 100. Also which of two equal ones it picks. The proofs about an edit cover the entries that it recognized.
+- That an `update_source` that only adds items reorders no row of a lap that follows the source. For other laps, and for `insert_source`, that follows from what's proved.
 - Whether a new entry joins an unshuffled lap with a dragged or removed row, and that it then goes beside its nearest waiting neighbor that wasn't dragged.
 - Where an unshuffled lap carries on once the entry that playback is on has been removed, or once Previous has gone back to a removed one, beyond what's said above.
 - Going back over several choices in a row, on through a restored lap, or from a choice whose own lap had a drag or a removal.

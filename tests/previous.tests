@@ -115,14 +115,21 @@ test "going back to a removed entry loses nothing, though shuffle has been on si
 }
 
 test "a dragged lap also gets back what a skip passed over before shuffle was on" {
+  (version, expected) = each(
+    ("adefg", "a[b]degf"),
+    // It gains just what lies between where it carries on and e, the entry that Previous leaves.
+    ("adefgc", "a[b]degf"),
+    ("fadeg", "a[b]fadeg"),
+  )
+
   var queue = playing("abcdefg", 2)
   queue.skip_to(2)
   queue.shuffle(1)
   queue.unshuffle()
   queue.drag(1, 0)
-  for _ in 0..2 { queue.remove_source(1) }
+  queue.update_source(version.char_list())
   queue.previous()
-  expect picture(queue) == "a[b]degf"
+  expect picture(queue) == expected
 }
 
 test "going back to a removed entry keeps the chosen one, if the old lap isn't restored" {
