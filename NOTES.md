@@ -1,9 +1,7 @@
 # Notes
 
 ## Open questions
-Both are about Previous to a removed entry, unshuffled, when a lap that isn't restored has ended since.
-- Which entries does a choice take? It's read as only the chosen one, since its old lap is gone. With a b c d e f and b playing, choose e, turn shuffle on and off, remove b and move c to the end. Previous gives e f c, where a skip to e gives d e f c.
-- Does the rule cover a lap with a dragged or removed row? It's read as doing so. That lap gains all that lies between the place where it carries on and the entry that Previous leaves. So a waiting entry that was moved to the source's start comes first, with the played ones that follow it, and a skipped one that was moved to the end waits for the next lap.
+- Should a save open as another kind of item, if its items can be read that way? It's read as yes, so that a caller's record can gain a field. A save doesn't name its kind, so one of Chars also opens as whole numbers, and one with no items opens as any kind.
 
 ## Rules that must always hold
 1. The upcoming list is exactly what I'll hear if I keep pressing Next.
@@ -14,6 +12,9 @@ Both are about Previous to a removed entry, unshuffled, when a lap that isn't re
 6. Editing my list never interrupts what's playing, and doesn't reshuffle the rest of the lap.
 7. Previous straight after a choice gives me back exactly the upcoming list that I had, unless the choice was the first play.
 8. Adding to my list never reorders the rows that were already waiting.
+9. After I close the player and open it again, everything goes on exactly as if I hadn't, apart from history that I chose not to save.
+10. A damaged save is refused, and whatever is restored keeps all the rules of a queue.
+11. Saving never changes what's playing, what has played or what's to come.
 
 ## Other rules
 - The history is the way back: Previous makes its last entry current again, and what was current is upcoming again.
@@ -40,5 +41,13 @@ Both are about Previous to a removed entry, unshuffled, when a lap that isn't re
 - Unshuffled, playback keeps a removed entry's place through later edits, as the gap that leaves the most entries on the side where they were. If several do, it's the first, since playing an entry again is better than missing one.
 - Unshuffled, Previous to a removed entry carries on at whichever comes first in the source, of the entries that it brings back and those that were still waiting. From a later lap, if none of them is left, it carries on at those that were appended since.
 - If a lap that isn't restored has ended since, unshuffled Previous to a removed entry carries on at whichever comes first in the source, of the entry that followed the removed one then, the entries that the undone play took, the entry that Previous leaves, and those still waiting.
+- A choice whose lap isn't restored took only the chosen entry.
+- The rule for Previous to a removed entry also covers a lap with a dragged or removed row. That lap gains all that lies between the place where it carries on and the entry that Previous leaves.
 - Where `update_source` can't tell from their neighbors which of two equal items was removed, it picks one. `remove_source` says exactly. Equal items that were moved keep their order.
 - `update_source` takes as few items to have moved as it can. Past 100 moves, where dropping one copy of a song and adding a copy of another counts as a move, it may read in more. In a list with many repeats, playback can then jump to another copy's place.
+- Saving twice gives the same bytes, and so does saving a queue that was just restored from them.
+- A save with a limit restores as if the history had been trimmed to it, and holds nothing that only the forgotten plays needed.
+- A save is judged first on whether it's intact, then on its format, and then on its items. So a newer save with a changed byte is damaged.
+- Bytes that look intact are refused as damaged unless their queue keeps every rule. That includes one that has used over half of the ids that an Int can hold, since it could run out.
+- A save opens in every later version, with the same upcoming list, shuffled laps too.
+- Saving takes time in proportion to what's saved, and restoring takes time and memory in proportion to the bytes given.
