@@ -6,15 +6,19 @@
 
 pub module
 
-part src/laws
+part src/laws, src/saving
 
-import ./src/entry { EntryMaker }
+import bytes { Anywhere, Bytes }
+import ./src/entry { EntryMaker, Id }
+import ./src/envelope
 import ./src/lap_order
 import ./src/matching
-import ./src/source { Source }
+import ./src/saved_entries { SavedEntries }
+import ./src/source { SavedSource, Source }
 
 pub type Entry<Item: Owned + Copy> = entry.Entry<Item>
 pub type Origin = entry.Origin
+pub type BadSave = envelope.BadSave
 
 // With `all`, a new lap begins whenever one ends. With `one`, an item that finishes plays again,
 // but Next moves on as it does with `off`.

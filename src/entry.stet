@@ -10,7 +10,7 @@ pub data Entry<Item: Owned + Copy> { id: Id, origin: Origin, item: Item }
 // Makes entries, and never gives two of them the same id.
 pub type EntryMaker { pub readonly next_id: Id }
 
-pub fn EntryMaker.new() -> EntryMaker { EntryMaker { next_id: 0 } }
+pub fn EntryMaker.new(next_id: Id = 0) -> EntryMaker { EntryMaker { next_id } }
 
 pub fn EntryMaker.make<Item: Owned + Copy>(
   edit self,
@@ -30,4 +30,13 @@ pub fn EntryMaker.make_all<Item: Owned + Copy>(edit self, items: [Item]) -> List
   }
 
   items.map(item => @make(:source, item))
+}
+
+pub fn positions_by_id<Item: Owned + Copy>(entries: [Entry<Item>]) -> Map<Id, Size> {
+  claim every id, position in result { position < entries.size and entries[position].id == id }
+  claim every each in entries { result.has(each.id) }
+
+  var position_of = Map<Id, Size>()
+  for position, each in entries { position_of[each.id] = position }
+  position_of
 }

@@ -1,10 +1,11 @@
 // The source list, and how far playback has got through it. A lap is one pass through the list. A
 // position counts entries in the list's own order, and a row counts them in the order they'll play.
 
-part choices, edits, lemmas, rewind
+part choices, edits, lemmas, rewind, saved_source
 
+import bytes { Bytes }
 import random
-import ./entry { Entry, Id }
+import ./entry { Entry, Id, positions_by_id }
 import ./lap_order { Order, has_no_repeats, positions }
 
 // Playback is on the entry that it played last. If there isn't one, it's in the gap before a
@@ -251,15 +252,6 @@ fn still_to_play(rows: [Size], place: Place, order: Order, size: Size) -> Deque<
 }
 
 fn Source.ids(self) -> List<Id> { @entries.map(each => each.id) }
-
-fn positions_by_id<Item: Owned + Copy>(entries: [Entry<Item>]) -> Map<Id, Size> {
-  claim every id, position in result { position < entries.size and entries[position].id == id }
-  claim every each in entries { result.has(each.id) }
-
-  var position_of = Map<Id, Size>()
-  for position, each in entries { position_of[each.id] = position }
-  position_of
-}
 
 // Returns the position that an upcoming row plays, if laps repeat.
 pub spec fn Source.position_at(self, row: Int) -> Int {

@@ -43,13 +43,47 @@ test "every rule holds throughout a session" (seed: u64) {
   var rng = random.new(seed), listener = Listener {}
   var queue = playing(each("", "ab", "aabcde"), 0)
   for _ in 0..150 {
-    // Next and Previous are favored, so that sessions cross the ends of laps in both directions.
-    actions: List<Action> = copy Action.all[..] + [:next, :next, :next, :previous, :previous]
-    listener.act(edit queue, actions[rng.below(actions.size)], edit rng)
+    listener.act(edit queue, random_action(edit rng), edit rng)
     listener.check(queue)
     check_upcoming_plays(queue)
     if rng.below(5) == 0 { check_choices_undo(queue, edit rng) }
   }
+}
+
+test "a player that keeps closing has the same session as one that stays open" (seed: u64) {
+  var rng = random.new(seed), listener = Listener {}
+  var open = playing(each("", "ab", "aabcde"), 0)
+  var reopened = copy open
+  interval = each(1, 9)
+  for turn in 0..150 {
+    action = random_action(edit rng)
+    var twin = copy listener, twin_rng = copy rng
+    listener.act(edit open, action, edit rng)
+    twin.act(edit reopened, action, edit twin_rng)
+    if turn % interval == 0 { reopened = Letters.restore(reopened.save()) }
+    expect reopened.save() == open.save()
+    check_same(reopened, open)
+  }
+
+  while open.previous() {
+    expect reopened.previous()
+    check_same(reopened, open)
+  }
+}
+
+fn check_same(queue: Letters, other: Letters) {
+  expect queue.history() == other.history() and queue.current() == other.current()
+  expect queue.source_entries() == other.source_entries()
+  expect queue.repeat == other.repeat and queue.is_shuffled() == other.is_shuffled()
+
+  count = other.remaining() + 2 * other.source_entries().size
+  expect queue.remaining() == other.remaining() and queue.upcoming(count) == other.upcoming(count)
+}
+
+// Next and Previous are favored, so that sessions cross the ends of laps in both directions.
+fn random_action(edit rng: random.Rng) -> Action {
+  actions: List<Action> = copy Action.all[..] + [:next, :next, :next, :previous, :previous]
+  actions[rng.below(actions.size)]
 }
 
 fn Listener.act(edit self, edit queue: Letters, action: Action, edit rng: random.Rng) {

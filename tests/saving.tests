@@ -1,0 +1,154 @@
+// Saving a queue, and going on with the one that's restored.
+import bytes { Anywhere, Bytes }
+import playqueue { PlayQueue }
+import ../src/envelope
+import ./letters { picture, playing }
+
+data Song is Bytes { title: Text, length: Duration }
+
+fn reopened<Item: Bytes<Anywhere> + Owned + Copy>(queue: PlayQueue<Item>) -> PlayQueue<Item> {
+  PlayQueue<Item>.restore(queue.save())
+}
+
+test "a shuffled lap carries on where it was, and so do the later ones" (seed: u64) {
+  var live = PlayQueue<Text>.new(List.filled_by(50, number => "song {number}"))
+  live.set_repeat(:all)
+  live.shuffle(seed)
+  for _ in 0..40 { live.next() }
+  live.add_to_queue("Q")
+
+  var queue = reopened(live)
+  expect queue.history().size == 39 and queue.history() == live.history()
+  expect queue.current() == live.current()
+  expect queue.remaining() == 11 and queue.upcoming(1)[0].item == "Q"
+  expect queue.upcoming(120) == live.upcoming(120)
+
+  queue.insert_source(7, ["X"])
+  live.insert_source(7, ["X"])
+  expect queue.source_entries() == live.source_entries()
+  expect queue.upcoming(120) == live.upcoming(120)
+}
+
+test "Previous brings back a dragged lap that a choice ended before the save" {
+  var queue = playing("abcdef")
+  queue.drag(4, 0)
+  queue.next()
+  queue.play_source(0)
+  queue = reopened(queue)
+  queue.previous()
+  expect picture(queue) == "a[f]bcde"
+  queue.previous()
+  expect picture(queue) == "[a]fbcde"
+  queue.insert_source(6, ['X'])
+  expect picture(queue) == "[a]fbcdeX"
+}
+
+test "a removed entry is still current, and a removed row's id isn't used again" {
+  var live = playing("abcdef", 2)
+  live.add_to_queue('Q')
+  removed = live.upcoming(1)[0]
+  live.remove(0)
+  live.remove_source(1)
+
+  var queue = reopened(live)
+  expect picture(queue) == "a[b]cdef"
+  queue.add_to_queue('R')
+  live.add_to_queue('R')
+  expect queue.upcoming(1) == live.upcoming(1) and queue.upcoming(1)[0].id != removed.id
+}
+
+test "a list that changed while the player was closed is updated as usual" {
+  var queue = playing("abcdef", 3)
+  queue.add_to_queue('Q')
+  queue = reopened(queue)
+  queue.update_source("aXcefY".char_list())
+  expect picture(queue) == "ab[c]QefY"
+}
+
+test "a queue that's empty, or hasn't begun, reopens that way" {
+  expect picture(reopened(playing("", 0))) == "[]"
+
+  var queue = reopened(playing("abcdef", 0))
+  expect picture(queue) == "[]abcdef"
+  queue.next()
+  expect picture(queue) == "[a]bcdef"
+}
+
+test "repeat-one is still on" {
+  var queue = playing("abcdef", 2)
+  queue.set_repeat(:one)
+  queue = reopened(queue)
+  expect queue.finish()
+  expect picture(queue) == "a[b]cdef"
+}
+
+test "any text can be an item" {
+  queue = PlayQueue<Text>.new(["", "say \"hi\"\nagain", "é🎵", "é🎵"])
+  expect reopened(queue).source_entries() == queue.source_entries()
+}
+
+test "any whole number can be an item" (items: List<Int>) {
+  queue = PlayQueue<Int>.new(items)
+  expect reopened(queue).source_entries() == queue.source_entries()
+}
+
+test "a caller's record can be an item" {
+  queue = PlayQueue<Song>.new([
+    Song { title: "Dawn", length: 3m },
+    Song { title: "Rain", length: 200s },
+    Song { title: "Tide", length: 1h },
+    Song { title: "Rain", length: 200s },
+  ])
+
+  expect reopened(queue).source_entries() == queue.source_entries()
+}
+
+// A stored function can't be saved.
+type Slide { caption: fn(Int) -> Text }
+
+fn numbered(number: Int) -> Text { "slide {number}" }
+
+test "a queue of items that can't be saved still plays" {
+  var queue = PlayQueue<Slide>.new([Slide { caption: numbered }])
+  expect queue.next() and queue.current()?.id == 0
+}
+
+fn save_of_texts() -> List<u8> {
+  var queue = PlayQueue<Text>.new(["a", "b", "c", "d", "e", "f"])
+  queue.next()
+  queue.drag(4, 0)
+  queue.next()
+  queue.play_source(0)
+  queue.save()
+}
+
+test "a save that's cut short, added to or changed in any one byte is damaged" {
+  save = save_of_texts()
+  expect PlayQueue<Text>.restore("hello") fails :damaged
+  for at in 0..save.size { expect PlayQueue<Text>.restore(save[..at]) fails :damaged }
+  for number in 0..256 {
+    byte = u8(number)
+    expect PlayQueue<Text>.restore(save + [byte]) fails :damaged
+    for at in 0..save.size {
+      var changed = copy save
+      changed[at] = byte
+      if changed != save { expect PlayQueue<Text>.restore(changed) fails :damaged }
+    }
+  }
+}
+
+test "a save of another kind of item is refused for its items" {
+  expect PlayQueue<Int>.restore(save_of_texts()) fails :wrong_items
+  expect PlayQueue<Song>.restore(save_of_texts()) fails :wrong_items
+  expect PlayQueue<Text>.restore(PlayQueue<Int>.new([each(97, -1, 1000)]).save()) fails :wrong_items
+}
+
+test "a save with no items opens as any kind" {
+  expect PlayQueue<Text>.restore(PlayQueue<Int>.new([]).save()).remaining() == 0
+}
+
+test "an intact save that's marked with the next format is newer, whatever its items" {
+  save = envelope.wrap(envelope.unwrap(save_of_texts()), format: 2)
+  expect PlayQueue<Text>.restore(save) fails :newer_format(2)
+  expect PlayQueue<Int>.restore(save) fails :newer_format(2)
+}
