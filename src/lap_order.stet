@@ -10,6 +10,10 @@ pub type Order = listed | rearranged(dragged: Box<Set<Id>>) | shuffled(seed: u64
 
 pub fn Order.is_shuffled(self) -> Bool { self is :shuffled(_) }
 
+pub fn Order.keep_drags_of(edit self, ids: Set<Id>) {
+  if edit self is :rearranged(dragged) { dragged.retain(id => ids.has(id)) }
+}
+
 // Mixes a caller's random number, so that numbers that are close together don't share their laps.
 pub fn shuffle_from(number: i128) -> Order {
   var rng = random.new(number)

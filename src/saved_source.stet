@@ -17,22 +17,48 @@ pub SavedSource is Bytes
 pub Step is Bytes
 pub EndedLap is Bytes
 
-pub fn Source.saved(self) -> SavedSource {
-  SavedSource {
+// Keeps the latest `count` steps, and nothing that only those before them needed.
+pub fn Source.saved(self, count: Size) -> SavedSource {
+  var saved = SavedSource {
     waiting: if @order is :listed { [] } else { @waiting.into_list() },
     place: @place,
     order: @order,
-    steps: @steps,
-    steps_since_restart: @steps_since_restart,
+    steps: @steps.last_items(count),
+    steps_since_restart: min(@steps_since_restart, count),
   }
+
+  saved.forget_spent_drags(@ids())
+  saved
 }
 
-// Returns none if the source would break a rule.
+// A drag only matters while its entry can still wait in that lap.
+fn SavedSource.forget_spent_drags(edit self, ids: [Id]) {
+  abandoned = @steps.size - @steps_since_restart
+  for edit step in @steps[..abandoned] { step.ended = none }
+
+  // Going back to before a lap began can bring any entry into it. That can happen to every lap but
+  // the one that the history starts in.
+  if abandoned > 0 { return }
+  var may_wait = Set<Id>()
+  for edit step in @steps {
+    may_wait.extend(step.taken)
+    if edit step.ended is some(lap) { return lap.order.keep_drags_of(may_wait) }
+  }
+
+  for position in @waiting { may_wait.add(ids[position]) }
+  @order.keep_drags_of(may_wait)
+}
+
+pub fn SavedSource.step_count(self) -> Size { @steps.size }
+
+// Returns a source with a step for each of its `plays`, or none if it would break a rule.
 pub fn SavedSource.restore<Item: Owned + Copy>(
   take self,
   take entries: List<Entry<Item>>,
+  plays: Size,
 ) -> Source<Item>? {
   proved require entries.all_distinct(each => each.id)
+  proved require @step_count() <= plays
 
   if not @has_sound_lap(entries.size) or not @has_sound_steps() { return none }
   waiting = still_to_play(@waiting, @place, @order, entries.size)
@@ -43,7 +69,7 @@ pub fn SavedSource.restore<Item: Owned + Copy>(
     waiting,
     place: @place,
     order: take @order,
-    steps: take @steps,
+    steps: List.filled(plays - @steps.size, Step.blank()) + take @steps,
     steps_since_restart: @steps_since_restart,
     choices_since_restart,
   }
@@ -73,4 +99,7 @@ fn SavedSource.has_sound_steps(self) -> Bool {
     })
 }
 
-pub fn Source.can_undo(self, plays: Size) -> Bool { @steps.size == plays }
+// Stands in for the oldest play's step, which is never undone.
+fn Step.blank() -> Step {
+  Step { on: none, following: none, was_at_start: false, taken: [], ended: none, is_choice: false }
+}

@@ -13,13 +13,19 @@ data SavedQueue is Bytes {
 }
 
 // Returns bytes from which `restore` makes the same queue, in this version or any later one. A
-// record can be an item if its type says `is Bytes`.
-pub fn PlayQueue.save<Item: Bytes<Anywhere> + Owned + Copy>(self) -> List<u8> {
-  (entries, items) = SavedEntries.of(@source.entries, @played, @queued.into_list())
+// record can be an item if its type says `is Bytes`. With `max_history`, the queue is saved as
+// `trim_history` would have left it.
+pub fn PlayQueue.save<Item: Bytes<Anywhere> + Owned + Copy>(
+  self,
+  max_history: Size? = none,
+) -> List<u8> {
+  forgotten = if max_history is some(count) { max(@history().size - count, 0) } else { 0 }
+  played = @played[forgotten..]
+  (entries, items) = SavedEntries.of(@source.entries, played, @queued.into_list())
   envelope.wrap(bytes.encode(SavedQueue {
     entries,
     items: bytes.encode(items),
-    source: @source.saved(),
+    source: @source.saved(undoable_steps(played)),
     next_id: @maker.next_id,
     repeat: @repeat,
   }))
@@ -43,8 +49,9 @@ pub fn PlayQueue.restore<Item: Bytes<Anywhere> + Owned + Copy>(save: [u8]) -> Pl
 // Returns none if the queue would break a rule.
 fn SavedQueue.restore<Item: Owned + Copy>(take self, items: [Item]) -> PlayQueue<Item>? {
   entries = try @entries.restore(items, @next_id)
-  restored = try (take @source).restore(take entries.source)
-  if not restored.can_undo(entries.played.count(each => each.origin is :source)) { return none }
+  if @source.step_count() != undoable_steps(entries.played) { return none }
+  plays = entries.played.count(each => each.origin is :source)
+  restored = try (take @source).restore(take entries.source, plays)
   PlayQueue {
     played: take entries.played,
     queued: Deque.of(take entries.queued),
@@ -52,4 +59,10 @@ fn SavedQueue.restore<Item: Owned + Copy>(take self, items: [Item]) -> PlayQueue
     maker: EntryMaker.new(@next_id),
     repeat: @repeat,
   }
+}
+
+// Counts the plays of source entries that Previous can undo. It stops at the oldest play, so that
+// one's step, which may hold a whole lap, isn't saved.
+fn undoable_steps<Item: Owned + Copy>(played: [Entry<Item>]) -> Size {
+  if played.is_empty() { 0 } else { played[1..].count(each => each.origin is :source) }
 }

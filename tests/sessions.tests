@@ -71,6 +71,32 @@ test "a player that keeps closing has the same session as one that stays open" (
   }
 }
 
+test "a save with a limit goes on as a queue whose history was trimmed" (seed: u64) {
+  var rng = random.new(seed), listener = Listener {}
+  var open = playing(each("ab", "aabcde"), 0)
+  var reopened = copy open
+
+  // Half of the sessions stay unshuffled, and do more dragging and editing.
+  has_shuffles = each(true, false)
+  for _ in 0..150 {
+    var action = random_action(edit rng)
+    if not has_shuffles and action is :shuffle | :unshuffle | :play_next { action = :drag }
+    if not has_shuffles and action is :trim_history | :add_to_queue { action = :edit_source }
+    var twin = copy listener, twin_rng = copy rng
+    listener.act(edit open, action, edit rng)
+    twin.act(edit reopened, action, edit twin_rng)
+    if rng.below(4) == 0 {
+      count = rng.below(15)
+      save = reopened.save(max_history: count)
+      reopened = Letters.restore(save)
+      listener.trim(edit open, count)
+      expect open.save() == save and reopened.save() == save
+    }
+
+    check_same(reopened, open)
+  }
+}
+
 fn check_same(queue: Letters, other: Letters) {
   expect queue.history() == other.history() and queue.current() == other.current()
   expect queue.source_entries() == other.source_entries()
@@ -150,12 +176,13 @@ fn Listener.act(edit self, edit queue: Letters, action: Action, edit rng: random
           == before.filter(id => source_ids(queue).has(id))
       }
     }
-    :trim_history => {
-      count = rng.below(12)
-      while @played.size > count + 1 { @trimmed.push(@played.remove(0)) }
-      queue.trim_history(count)
-    }
+    :trim_history => @trim(edit queue, rng.below(12))
   }
+}
+
+fn Listener.trim(edit self, edit queue: Letters, count: Size) {
+  while @played.size > count + 1 { @trimmed.push(@played.remove(0)) }
+  queue.trim_history(count)
 }
 
 // Notes that the last of these upcoming rows is about to play.
