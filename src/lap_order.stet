@@ -10,6 +10,11 @@ pub type Order = listed | rearranged(dragged: Box<Set<Id>>) | shuffled(seed: u64
 
 pub fn Order.is_shuffled(self) -> Bool { self is :shuffled(_) }
 
+pub fn Order.has_drags_only_below(self, limit: Id) -> Bool {
+  :rearranged(dragged) = self else return true
+  dragged.all(id => id < limit)
+}
+
 pub fn Order.keep_drags_of(edit self, ids: Set<Id>) {
   if edit self is :rearranged(dragged) { dragged.retain(id => ids.has(id)) }
 }

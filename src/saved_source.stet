@@ -7,14 +7,22 @@ pub type SavedSource {
   waiting: List<Size>,
   place: Place,
   order: Order,
-  steps: List<Step>,
+  steps: List<SavedStep>,
   steps_since_restart: Size,
 }
 
 pub SavedSource is Bytes
 
-// A step is tested against its type's claims as it's read.
-pub Step is Bytes
+// A Step that may not meet that type's claims.
+data SavedStep {
+  on: Id?,
+  following: Id?,
+  was_at_start: Bool,
+  taken: List<Id>,
+  ended: EndedLap?,
+  is_choice: Bool,
+}
+
 pub EndedLap is Bytes
 
 // Keeps the latest `count` steps, and nothing that only those before them needed.
@@ -23,12 +31,17 @@ pub fn Source.saved(self, count: Size) -> SavedSource {
     waiting: if @order is :listed { [] } else { @waiting.into_list() },
     place: @place,
     order: @order,
-    steps: @steps.last_items(count),
+    steps: @steps.last_items(count).map(step => step.saved()),
     steps_since_restart: min(@steps_since_restart, count),
   }
 
   saved.forget_spent_drags(@ids())
   saved
+}
+
+fn Step.saved(self) -> SavedStep {
+  Step { on, following, was_at_start, taken, ended, is_choice } = self
+  SavedStep { on, following, was_at_start, taken, ended, is_choice }
 }
 
 // A drag only matters while its entry can still wait in that lap.
@@ -51,28 +64,50 @@ fn SavedSource.forget_spent_drags(edit self, ids: [Id]) {
 
 pub fn SavedSource.step_count(self) -> Size { @steps.size }
 
-// Returns a source with a step for each of its `plays`, or none if it would break a rule.
+pub fn SavedSource.is_at_start(self) -> Bool { @place == :before(0) }
+
+// Returns none if the source would break a rule. `plays` are the source entries that the history
+// has, and then the current one.
 pub fn SavedSource.restore<Item: Owned + Copy>(
   take self,
   take entries: List<Entry<Item>>,
-  plays: Size,
+  plays: [Id],
+  next_id: Id,
 ) -> Source<Item>? {
   proved require entries.all_distinct(each => each.id)
-  proved require @step_count() <= plays
+  proved require @step_count() <= plays.size
 
   if not @has_sound_lap(entries.size) or not @has_sound_steps() { return none }
+  ids = entries.map(each => each.id)
+  if not @names_only_ids_below(next_id) or not @leads_back_through(plays, ids) { return none }
+  if @order.is_shuffled() and not @gives_one_turn_each(ids) { return none }
+
   waiting = still_to_play(@waiting, @place, @order, entries.size)
   choices_since_restart = @steps.last_items(@steps_since_restart).count(step => step.is_choice)
   if choices_since_restart > max_choices { return none }
+
+  var steps = List.filled(plays.size - @steps.size, Step.blank())
+  for step in take @steps { steps.push(try step.restore()) }
   Source {
     entries,
     waiting,
     place: @place,
     order: take @order,
-    steps: List.filled(plays - @steps.size, Step.blank()) + take @steps,
+    steps,
     steps_since_restart: @steps_since_restart,
     choices_since_restart,
   }
+}
+
+fn SavedStep.restore(take self) -> Step? {
+  SavedStep { on, following, was_at_start, taken, ended, is_choice } = take self
+  if Set.of(taken).size != taken.size { return none }
+  if on is some(id) and (was_at_start or taken.has(id)) { return none }
+  if ended is some(lap) {
+    if (on else lap.newest) > lap.newest or taken.any(id => id > lap.newest) { return none }
+  }
+
+  Step { on, following, was_at_start, taken, ended, is_choice }
 }
 
 // Whether the lap fits a list of this size, and gives no entry two turns.
@@ -97,6 +132,57 @@ fn SavedSource.has_sound_steps(self) -> Bool {
       lap = step.ended else return not step.is_choice
       lap.order.is_shuffled() == @order.is_shuffled()
     })
+}
+
+// An entry that's added later mustn't be taken for one that was played, dragged or in an old lap.
+fn SavedSource.names_only_ids_below(self, next_id: Id) -> Bool {
+  @order.has_drags_only_below(next_id) and @steps.all(step => {
+    if step.on is some(id) and id >= next_id { return false }
+    if step.following is some(id) and id >= next_id { return false }
+    if step.taken.any(id => id >= next_id) { return false }
+    lap = step.ended else return true
+    lap.newest < next_id and lap.order.has_drags_only_below(next_id)
+  })
+}
+
+// Whether playback is on the latest play, and each step returns its own play to the lap and leaves
+// playback on the one before.
+fn SavedSource.leads_back_through(self, plays: [Id], ids: [Id]) -> Bool {
+  in_list = Set.of(ids)
+  for at, step in @steps {
+    play = plays.size - @steps.size + at
+    if play > 0 and not is_on_play(step.on, plays[play - 1], in_list) { return false }
+    is_within_lap = at >= @steps.size - @steps_since_restart and step.ended is none
+    if is_within_lap and step.taken.last() != plays[play] { return false }
+  }
+
+  latest = plays.last() else return true
+  is_on_play(@place.position().map(position => ids[position]), latest, in_list)
+}
+
+// Whether playback is on the entry that played, or else neither is in the list.
+fn is_on_play(on: Id?, played: Id, in_list: Set<Id>) -> Bool {
+  on == played or not (in_list.has(played) or on is some(id) and in_list.has(id))
+}
+
+// Whether no entry gets two turns in this lap, or in one that Previous can reopen. Only a shuffle
+// needs that, since an unshuffled lap plays an entry again if it's moved ahead of playback.
+fn SavedSource.gives_one_turn_each(self, ids: [Id]) -> Bool {
+  in_list = Set.of(ids)
+  var had_turn = Set<Id>()
+  for step in @steps.last_items(@steps_since_restart) {
+    if step.on is some(id) { had_turn.add(id) }
+    for id in step.taken {
+      if not had_turn.add(id) { return false }
+    }
+
+    // Reopening a lap gives a turn to every entry that's newer than it.
+    lap = step.ended else continue
+    if had_turn.any(id => id > lap.newest and in_list.has(id)) { return false }
+    had_turn = Set()
+  }
+
+  not @waiting.any(position => had_turn.has(ids[position]))
 }
 
 // Stands in for the oldest play's step, which is never undone.

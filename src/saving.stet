@@ -2,6 +2,10 @@
 
 part of playqueue
 
+// A restored queue mustn't run out of ids. At one a nanosecond, it takes a century to get this far,
+// and another to use up the rest.
+const max_next_id = 1 << 62
+
 // The contents of a save. Its items are a list that's encoded by itself, so that items of another
 // kind can be told from damage.
 data SavedQueue is Bytes {
@@ -48,10 +52,12 @@ pub fn PlayQueue.restore<Item: Bytes<Anywhere> + Owned + Copy>(save: [u8]) -> Pl
 
 // Returns none if the queue would break a rule.
 fn SavedQueue.restore<Item: Owned + Copy>(take self, items: [Item]) -> PlayQueue<Item>? {
+  if not 0 <= @next_id <= max_next_id { return none }
   entries = try @entries.restore(items, @next_id)
   if @source.step_count() != undoable_steps(entries.played) { return none }
-  plays = entries.played.count(each => each.origin is :source)
-  restored = try (take @source).restore(take entries.source, plays)
+  if entries.played.is_empty() and not @source.is_at_start() { return none }
+  plays = entries.played.filter(each => each.origin is :source).map(each => each.id)
+  restored = try (take @source).restore(take entries.source, plays, @next_id)
   PlayQueue {
     played: take entries.played,
     queued: Deque.of(take entries.queued),

@@ -97,13 +97,19 @@ test "a save with a limit goes on as a queue whose history was trimmed" (seed: u
   }
 }
 
-fn check_same(queue: Letters, other: Letters) {
+pub fn check_same(queue: Letters, other: Letters) {
   expect queue.history() == other.history() and queue.current() == other.current()
   expect queue.source_entries() == other.source_entries()
   expect queue.repeat == other.repeat and queue.is_shuffled() == other.is_shuffled()
 
   count = other.remaining() + 2 * other.source_entries().size
   expect queue.remaining() == other.remaining() and queue.upcoming(count) == other.upcoming(count)
+}
+
+pub fn random_session(edit rng: random.Rng) -> Letters {
+  var queue = playing("aabcde", 0), listener = Listener {}
+  for _ in 0..rng.below(30) { listener.act(edit queue, random_action(edit rng), edit rng) }
+  queue
 }
 
 // Next and Previous are favored, so that sessions cross the ends of laps in both directions.
@@ -288,7 +294,7 @@ fn Listener.check(self, queue: Letters) {
 }
 
 // On a copy, presses Next through several laps, and then Previous all the way back.
-fn check_upcoming_plays(queue: Letters) {
+pub fn check_upcoming_plays(queue: Letters) {
   count = queue.remaining() + 2 * queue.source_entries().size + 1
   rows = queue.upcoming(count)
   var trial = copy queue
@@ -301,7 +307,7 @@ fn check_upcoming_plays(queue: Letters) {
 
 // On a copy, chooses ten entries, changing and playing each one's lap, and then goes all the way
 // back.
-fn check_choices_undo(queue: Letters, edit rng: random.Rng) {
+pub fn check_choices_undo(queue: Letters, edit rng: random.Rng) {
   size = queue.source_entries().size
   if size == 0 or queue.current() is none { return }
   var trial = copy queue, before_choices = List<Letters>()
@@ -320,7 +326,7 @@ fn check_choices_undo(queue: Letters, edit rng: random.Rng) {
 }
 
 // Drags, removes or skips to a source row, if it's one that's there.
-fn disturb_lap(edit queue: Letters, edit rng: random.Rng) {
+pub fn disturb_lap(edit queue: Letters, edit rng: random.Rng) {
   waiting = lap_ids(queue).size
   first = queue.remaining() - waiting
   row = first + rng.below(waiting + 2)
@@ -331,7 +337,7 @@ fn disturb_lap(edit queue: Letters, edit rng: random.Rng) {
   }
 }
 
-fn edit_source(edit queue: Letters, edit rng: random.Rng) -> Edit {
+pub fn edit_source(edit queue: Letters, edit rng: random.Rng) -> Edit {
   var expected = items(queue.source_entries())
   position = rng.below(expected.size + 1)
   letters = List.filled_by(rng.below(7), _ => random_letter(edit rng))
@@ -369,11 +375,11 @@ fn random_letter(edit rng: random.Rng) -> Char { "abcde".char_list()[rng.below(5
 
 fn items(entries: [Entry<Char>]) -> List<Char> { entries.map(entry => entry.item) }
 
-fn source_ids(queue: Letters) -> List<Int> { queue.source_entries().map(entry => entry.id) }
+pub fn source_ids(queue: Letters) -> List<Int> { queue.source_entries().map(entry => entry.id) }
 
 // Returns the source entries that this lap has yet to play.
-fn lap_ids(queue: Letters) -> List<Int> {
+pub fn lap_ids(queue: Letters) -> List<Int> {
   queue.upcoming(queue.remaining()).filter(entry => entry.origin is :source).map(entry => entry.id)
 }
 
-fn are_distinct(ids: [Int]) -> Bool { Set.of(ids).size == ids.size }
+pub fn are_distinct(ids: [Int]) -> Bool { Set.of(ids).size == ids.size }

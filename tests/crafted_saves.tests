@@ -1,0 +1,222 @@
+// Saves that were tampered with, and then given the right size and checksum.
+import bytes { Bytes }
+import playqueue { Entry, Repeat }
+import random
+import ../src/envelope
+import ./letters { Letters, playing, press_next }
+import ./sessions { are_distinct, lap_ids, source_ids }
+
+// Format 1, with none of its rules.
+data Save is Bytes { entries: Ids, items: List<u8>, source: Source, next_id: Int, repeat: Repeat }
+
+data Ids {
+  source: List<Int>,
+  removed: List<Int>,
+  played_by_hand: List<Int>,
+  queued: List<Int>,
+  played: List<Int>,
+}
+
+data Source {
+  waiting: List<Int>,
+  place: Place,
+  order: Order,
+  steps: List<Step>,
+  steps_since_restart: Int,
+}
+
+data Step {
+  on: Int?,
+  following: Int?,
+  was_at_start: Bool,
+  taken: List<Int>,
+  ended: Lap?,
+  is_choice: Bool,
+}
+
+data Lap { order: Order, newest: Int }
+type Place = on(Int) | before(Int)
+type Order = listed | rearranged(dragged: Set<Int>) | shuffled(seed: u64)
+
+fn crafted(queue: Letters, tamper: fn(edit Save)) -> List<u8> {
+  genuine = queue.save()
+  var save = bytes.try_decode<Save>(envelope.unwrap(genuine)) else panic("a save is in format 1")
+  tamper(edit save)
+  envelope.wrap(bytes.encode(save))
+}
+
+fn is_refused(queue: Letters, tamper: fn(edit Save)) -> Bool {
+  save = crafted(queue, tamper)
+  _ = Letters.restore(save) catch :damaged { return true }
+  false
+}
+
+// Has played a, Q, b and c, and has R queued. The ids are 0 to 5 for a to f, 6 for Q and 7 for R.
+fn listed() -> Letters {
+  var queue = playing("abcdef")
+  queue.add_to_queue('Q')
+  press_next(edit queue, 3)
+  queue.add_to_queue('R')
+  queue
+}
+
+// Has played a, and then been shuffled. Its step `n` is for the press of Next after `n` others.
+fn shuffled(presses: Size) -> Letters {
+  var queue = playing("abcdef")
+  queue.set_repeat(:all)
+  queue.shuffle(1)
+  press_next(edit queue, presses)
+  queue
+}
+
+fn chosen(choices: Size) -> Letters {
+  var queue = playing("abcdef")
+  for _ in 0..choices { queue.play_source(0) }
+  queue
+}
+
+test "a save that isn't tampered with comes through unchanged" {
+  queue = [listed(), shuffled(8), chosen(11)][each(0..3)]
+  expect crafted(queue, (edit _save) => {}) == queue.save()
+  expect not is_refused(queue, (edit _save) => {})
+}
+
+test "every entry has one item and an id of its own" {
+  expect is_refused(listed(), (edit save) => { save.items = bytes.encode("abcdefQ".char_list()) })
+  expect is_refused(listed(), (edit save) => { save.entries.queued = [] })
+  expect is_refused(listed(), (edit save) => { save.entries.source[5] = 4 })
+  expect is_refused(listed(), (edit save) => { save.entries.queued = [each(0, 6, -1)] })
+}
+
+test "no id will be given out again, and they won't run out" {
+  expect is_refused(listed(), (edit save) => { save.next_id = each(7, Int.max_value()) })
+  expect is_refused(playing("", 0), (edit save) => { save.next_id = -1 })
+  expect is_refused(listed(), (edit save) => { save.source.steps[0].following = 8 })
+  expect is_refused(listed(), (edit save) => save.source.steps[0].taken.insert(0, 8))
+  expect is_refused(listed(), (edit save) => { save.source.order = :rearranged(Set.of([8])) })
+  expect is_refused(chosen(1), (edit save) => {
+    save.source.steps[0].ended = Lap { order: :listed, newest: 6 }
+  })
+
+  expect is_refused(chosen(1), (edit save) => {
+    save.source.steps[0].ended = Lap { order: :rearranged(Set.of([6])), newest: 5 }
+  })
+}
+
+test "a hand-queued entry plays once" {
+  expect is_refused(listed(), (edit save) => save.entries.played.push(each(6, 7, 8)))
+}
+
+test "no entry waits twice, or while it's playing, or outside the source" {
+  expect is_refused(shuffled(0), (edit save) => save.source.waiting.push(each(-1, 0, 1, 6)))
+  expect is_refused(listed(), (edit save) => { save.source.waiting = [5, 4, 3] })
+  expect is_refused(listed(), (edit save) => { save.source.place = each(:on(6), :before(7)) })
+}
+
+test "playback is on the latest source entry to play" {
+  expect is_refused(listed(), (edit save) => { save.source.place = each(:on(1), :before(2)) })
+  expect is_refused(playing("abc", 0), (edit save) => {
+    save.source.place = each(:on(0), :before(1))
+  })
+}
+
+test "Previous can go back through all of the history" {
+  expect is_refused(listed(), (edit save) => save.entries.played.insert(0, 0))
+  expect is_refused(listed(), (edit save) => { save.entries.played.remove(2) })
+  expect is_refused(listed(), (edit save) => { save.source.steps_since_restart = each(-1, 3) })
+  expect is_refused(listed(), (edit save) => { save.source.steps[1].on = each(none, some(4)) })
+  expect is_refused(listed(), (edit save) => { save.source.steps[1].was_at_start = true })
+  expect is_refused(listed(), (edit save) => { save.source.steps[1].taken = [4] })
+  expect is_refused(listed(), (edit save) => save.source.steps[1].taken.insert(0, each(1, 2)))
+}
+
+test "no entry gets a second turn in a shuffled lap, or in one that Previous reopens" {
+  expect is_refused(shuffled(3), (edit save) => {
+    save.source.waiting.push(save.entries.played[each(0..3)])
+  })
+
+  expect is_refused(shuffled(8), (edit save) => {
+    save.source.steps[5].taken.push(save.entries.played[each(0..5)])
+  })
+
+  expect is_refused(shuffled(8), (edit save) => {
+    save.source.steps[5].ended = Lap { order: :shuffled(1), newest: 4 }
+  })
+}
+
+test "Previous can't turn shuffle on or off" {
+  expect is_refused(shuffled(8), (edit save) => {
+    save.source.steps[5].ended = Lap { order: :listed, newest: 5 }
+  })
+
+  expect is_refused(chosen(1), (edit save) => {
+    save.source.steps[0].ended = Lap { order: :shuffled(1), newest: 5 }
+  })
+}
+
+test "just the latest ten choices keep a lap" {
+  expect is_refused(chosen(11), (edit save) => { save.source.steps[0].taken = [1] })
+  expect is_refused(listed(), (edit save) => { save.source.steps[0].is_choice = true })
+  expect is_refused(chosen(11), (edit save) => {
+    save.source.steps[0] = save.source.steps[1]
+    save.source.steps_since_restart = 11
+  })
+}
+
+test "a list that claims to be huge is refused before room is made for it" {
+  // These begin a list, a table of records and packed numbers, with 2^40 of each.
+  starts: List<List<u8>> = [[125], [189], [235, 29]]
+  huge = starts[each(0..3)] + [0, 0, 0, 0, 0, 1, 0]
+  expect Letters.restore(crafted(listed(), (edit save) => { save.items = huge })) fails :wrong_items
+
+  genuine = listed().save()
+  contents = envelope.unwrap(genuine)
+  for at in 0..contents.size {
+    expect Letters.restore(envelope.wrap(contents[..at] + huge)) fails _
+  }
+}
+
+test "whatever is restored from altered bytes keeps the rules" (seed: u64) {
+  var rng = random.new(seed)
+  genuine = sessions.random_session(edit rng).save()
+  for _ in 0..100 {
+    // Small numbers are the likeliest to pass for an id or a position.
+    var contents = copy envelope.unwrap(genuine)
+    for _ in 0..=rng.below(2) {
+      contents[rng.below(contents.size)] = u8(rng.below(if rng.chance(0.8) { 10 } else { 256 }))
+    }
+
+    var queue = Letters.restore(envelope.wrap(contents)) catch _ { continue }
+    sessions.check_choices_undo(queue, edit rng)
+    loop {
+      if rng.below(4) == 0 { _ = sessions.edit_source(edit queue, edit rng) }
+      check_rules(queue)
+      history = copy queue.history()
+      was_shuffled = queue.is_shuffled()
+      expect queue.previous() == not history.is_empty()
+      if history.is_empty() { break }
+      expect queue.current() == history.last() and queue.is_shuffled() == was_shuffled
+    }
+  }
+}
+
+fn check_rules(queue: Letters) {
+  sessions.check_upcoming_plays(queue)
+  sessions.check_same(Letters.restore(queue.save()), queue)
+
+  var played = copy queue.history()
+  if queue.current() is some(entry) { played.push(entry) }
+  expect are_distinct(lap_ids(queue))
+  if played.last_where(entry => entry.origin is :source) is some(latest) {
+    expect not lap_ids(queue).has(latest.id)
+  }
+
+  var trial = copy queue
+  trial.add_to_queue('N')
+  entries = played + trial.upcoming(trial.remaining()) + queue.source_entries()
+  by_hand = entries.filter(entry => entry.origin is :queued).map(entry => entry.id)
+  expect are_distinct(by_hand + source_ids(queue))
+
+  var by_id = Map<Int, Entry<Char>>()
+  for entry in entries { expect by_id.get_or_insert(entry.id, entry) == entry }
+}
