@@ -1,5 +1,5 @@
 // Runs laps of a million entries. This takes seconds, and would take hours if Next were linear in
-// the source, or an edit quadratic.
+// the source, or an edit or a restore quadratic.
 import playqueue { PlayQueue }
 
 const size = 1_000_000
@@ -12,6 +12,16 @@ fn main() -> u8 {
 
   if not restores_dragged_lap() {
     Log.line("the dragged lap didn't come back with the new entries beside their neighbors")
+    return 1
+  }
+
+  if not reopens_after_choices() {
+    Log.line("the lap from before ten choices didn't come back from a save")
+    return 1
+  }
+
+  if not saves_after_every_play() {
+    Log.line("a limited save grew with the history")
     return 1
   }
 
@@ -51,6 +61,30 @@ fn restores_dragged_lap() -> Bool {
   queue.insert_source(size / 2, added)
   expected = [size - 1] + numbers(1, size / 2) + added + numbers(size / 2, size - 1)
   queue.upcoming(2 * size).map(entry => entry.item) == expected
+}
+
+fn reopens_after_choices() -> Bool {
+  var queue = PlayQueue<Int>.new(numbers(0, size))
+  queue.shuffle(1)
+  for _ in 0..1000 { queue.next() }
+  listed = queue.upcoming(100)
+  for position in 0..10 { queue.play_source(position) }
+
+  queue = PlayQueue<Int>.restore(queue.save())
+  for _ in 0..10 { queue.previous() }
+  queue.upcoming(100) == listed and queue.remaining() == 999_000
+}
+
+// This would take hours if a limited save looked at the whole history.
+fn saves_after_every_play() -> Bool {
+  var queue = PlayQueue<Int>.new(numbers(0, 6))
+  queue.set_repeat(:all)
+  for _ in 0..size {
+    queue.next()
+    if queue.save(max_history: 2).size > 200 { return false }
+  }
+
+  true
 }
 
 fn numbers(from: Size, to: Size) -> List<Int> { List.filled_by(to - from, offset => from + offset) }
