@@ -54,6 +54,10 @@ pub fn SavedEntries.restore<Item: Owned + Copy>(
   items: [Item],
   next_id: Id,
 ) -> Entries<Item>? {
+  claim if result is some(entries) {
+    are_sound(entries.source, entries.played, entries.queued, next_id)
+  }
+
   ids = @source + @removed + @played_by_hand + @queued
   if items.size != ids.size or not ids.all(id => 0 <= id < next_id) { return none }
 
@@ -67,7 +71,9 @@ pub fn SavedEntries.restore<Item: Owned + Copy>(
   })
 
   index_of = entry.positions_by_id(all)
-  if index_of.size != ids.size { return none }
+  for at, id in ids {
+    if index_of.get(id) != at { return none }
+  }
 
   var played = List<Entry<Item>>()
   for id in @played { played.push(all[try index_of.get(id)]) }
@@ -81,4 +87,24 @@ fn ids_of<Item: Owned + Copy>(entries: [Entry<Item>]) -> List<Id> { entries.map(
 
 fn items_of<Item: Owned + Copy>(entries: [Entry<Item>]) -> List<Item> {
   entries.map(each => each.item)
+}
+
+// Whether each id names one entry and won't be given out again, and a hand-queued entry waits once,
+// and only if it hasn't played.
+pub spec fn are_sound<Item: Owned + Copy>(
+  source: [Entry<Item>],
+  played: [Entry<Item>],
+  queued: [Entry<Item>],
+  next_id: Id,
+) -> Bool {
+  all = source + queued + played
+  source.all_distinct(each => each.id)
+    and queued.all_distinct(each => each.id)
+    and (every each in source { each.origin is :source })
+    and (every each in queued {
+      each.origin is :queued and every other in played { other.id != each.id }
+    })
+    and every each in all {
+      each.id < next_id and every other in all { other.id != each.id or identical(other, each) }
+    }
 }

@@ -83,11 +83,20 @@ pub fn SavedSource.restore<Item: Owned + Copy>(
   if @order.is_shuffled() and not @gives_one_turn_each(ids) { return none }
 
   waiting = still_to_play(@waiting, @place, @order, entries.size)
-  choices_since_restart = @steps.last_items(@steps_since_restart).count(step => step.is_choice)
-  if choices_since_restart > max_choices { return none }
 
   var steps = List.filled(plays.size - @steps.size, Step.blank())
-  for step in take @steps { steps.push(try step.restore()) }
+  spec saved_steps = @steps
+  spec blanks = steps.size
+  for at, step in take @steps {
+    invariant steps.size == blanks + at
+    invariant every index in 0..blanks { not steps[index].is_choice }
+    invariant every index in blanks..steps.size { saved_steps[index - blanks].is_of(steps[index]) }
+
+    steps.push(try step.restore())
+  }
+
+  choices_since_restart = steps.last_items(@steps_since_restart).count(step => step.is_choice)
+  if choices_since_restart > max_choices { return none }
   Source {
     entries,
     waiting,
@@ -126,6 +135,16 @@ fn SavedSource.has_sound_lap(self, size: Size) -> Bool {
 // Whether the laps that Previous can reopen are shuffled if this one is, and no other choice has
 // kept its lap.
 fn SavedSource.has_sound_steps(self) -> Bool {
+  claim if result {
+    @steps_since_restart <= @steps.size and every at, step in @steps {
+      if at < @steps.size - @steps_since_restart {
+        not step.is_choice or step.taken.is_empty()
+      } else if step.ended is some(lap) {
+        lap.order.is_shuffled() == @order.is_shuffled()
+      }
+    }
+  }
+
   abandoned = Size.of(@steps.size - @steps_since_restart) else return false
   @steps[..abandoned].all(step => not step.is_choice or step.taken.is_empty())
     and @steps[abandoned..].all(step => {
@@ -188,4 +207,8 @@ fn SavedSource.gives_one_turn_each(self, ids: [Id]) -> Bool {
 // Stands in for the oldest play's step, which is never undone.
 fn Step.blank() -> Step {
   Step { on: none, following: none, was_at_start: false, taken: [], ended: none, is_choice: false }
+}
+
+spec fn SavedStep.is_of(self, step: Step) -> Bool {
+  @is_choice == step.is_choice and @taken == step.taken and identical(@ended, step.ended)
 }

@@ -38,6 +38,8 @@ pub fn PlayQueue.save<Item: Bytes<Anywhere> + Owned + Copy>(
 // Returns the queue that was saved. It's safe to call with any bytes.
 pub fn PlayQueue.restore<Item: Bytes<Anywhere> + Owned + Copy>(save: [u8]) -> PlayQueue<Item>
     fails BadSave {
+  claim if succeeds { result.has_sound_entries() }
+
   saved = bytes.try_decode<SavedQueue>(envelope.unwrap(save)) else fail :damaged
 
   // Empty lists of different kinds aren't all encoded alike, but none has a wrong item.
@@ -52,6 +54,8 @@ pub fn PlayQueue.restore<Item: Bytes<Anywhere> + Owned + Copy>(save: [u8]) -> Pl
 
 // Returns none if the queue would break a rule.
 fn SavedQueue.restore<Item: Owned + Copy>(take self, items: [Item]) -> PlayQueue<Item>? {
+  claim if result is some(queue) { queue.has_sound_entries() }
+
   if not 0 <= @next_id <= max_next_id { return none }
   entries = try @entries.restore(items, @next_id)
   if @source.step_count() != undoable_steps(entries.played) { return none }
@@ -71,4 +75,8 @@ fn SavedQueue.restore<Item: Owned + Copy>(take self, items: [Item]) -> PlayQueue
 // one's step, which may hold a whole lap, isn't saved.
 fn undoable_steps<Item: Owned + Copy>(played: [Entry<Item>]) -> Size {
   if played.is_empty() { 0 } else { played[1..].count(each => each.origin is :source) }
+}
+
+spec fn PlayQueue.has_sound_entries(self) -> Bool {
+  saved_entries.are_sound(@source.entries, @played, @queued.items(), @maker.next_id)
 }

@@ -70,9 +70,9 @@ fn reopens_after_choices() -> Bool {
   listed = queue.upcoming(100)
   for position in 0..10 { queue.play_source(position) }
 
-  queue = PlayQueue<Int>.restore(queue.save())
-  for _ in 0..10 { queue.previous() }
-  queue.upcoming(100) == listed and queue.remaining() == 999_000
+  var reopened = PlayQueue<Int>.restore(queue.save())
+  for _ in 0..10 { reopened.previous() }
+  reopened.upcoming(100) == listed and reopened.remaining() == 999_000
 }
 
 // This would take hours if a limited save looked at the whole history.
