@@ -1,5 +1,6 @@
 // Rules about several calls. This file is only here for its proofs, and can't be imported.
 import ./playqueue { Entry, PlayQueue }
+import ./src/envelope
 
 // The upcoming list is exactly what repeated presses of Next play.
 pub fn plays_as_listed(edit queue: PlayQueue<Text>, presses: Size) -> Bool {
@@ -116,4 +117,25 @@ fn act(edit queue: PlayQueue<Text>, action: Action) fails playqueue.Refusal {
       proof playqueue.going_back_leaves_edit(old queue, row, played, edited, queue)
     }
   }
+}
+
+// A save that's cut short, added to or changed in one byte is refused as damaged.
+pub fn damage_is_refused(
+  queue: PlayQueue<Text>,
+  max_history: Size?,
+  found: [u8],
+) -> ProofOnly<Bool> {
+  claim result
+
+  save = queue.save(max_history)
+  spec is_damaged = envelope.is_damaged_copy(found, save)
+  prove if is_damaged { not envelope.is_sealed(found) } by {
+    envelope.damage_breaks_seal(save, found)
+  }
+
+  _ = PlayQueue<Text>.restore(found) catch reason {
+    return proof_only(reason is :damaged or not is_damaged)
+  }
+
+  proof_only(not is_damaged)
 }

@@ -23,6 +23,8 @@ pub fn PlayQueue.save<Item: Bytes<Anywhere> + Owned + Copy>(
   self,
   max_history: Size? = none,
 ) -> List<u8> {
+  claim envelope.is_sealed(result)
+
   forgotten = if max_history is some(count) { max(@history().size - count, 0) } else { 0 }
   played = @played[forgotten..]
   (entries, items) = SavedEntries.of(@source.entries, played, @queued.into_list())
@@ -38,6 +40,7 @@ pub fn PlayQueue.save<Item: Bytes<Anywhere> + Owned + Copy>(
 // Returns the queue that was saved. It's safe to call with any bytes.
 pub fn PlayQueue.restore<Item: Bytes<Anywhere> + Owned + Copy>(save: [u8]) -> PlayQueue<Item>
     fails BadSave {
+  claim if not envelope.is_sealed(save) { fails :damaged }
   claim if succeeds { result.has_sound_entries() }
 
   saved = bytes.try_decode<SavedQueue>(envelope.unwrap(save)) else fail :damaged
