@@ -139,3 +139,24 @@ pub fn damage_is_refused(
 
   proof_only(not is_damaged)
 }
+
+// A restored queue has the same source, modes, upcoming list and next id as the one that was saved,
+// and the newest of its history. That a save is never refused is only tested.
+pub fn reopens_as_it_was(queue: PlayQueue<Text>, max_history: Size?) -> PlayQueue<Text>
+    fails playqueue.BadSave {
+  spec history = queue.history().map(each => each.id)
+  spec kept = min(max_history else history.size, history.size)
+
+  claim if succeeds {
+    identical(result.source_entries(), queue.source_entries())
+      and result.repeat == queue.repeat
+      and result.is_shuffled() == queue.is_shuffled()
+      and result.next_id() == queue.next_id()
+      and result.history().map(each => each.id) == history[history.size - kept..]
+      and result.current()?.id == queue.current()?.id
+      and result.remaining() == queue.remaining()
+      and every row: Size { identical(result.entry_at(row), queue.entry_at(row)) }
+  }
+
+  PlayQueue<Text>.restore(queue.save(max_history))
+}

@@ -79,6 +79,15 @@ fn rank(id: Id, seed: u64) -> Int {
   Int(rng.next() >> 1)
 }
 
+// Whether two orders are the same, apart from which entries were dragged.
+pub spec fn Order.plays_like(self, other: Order) -> Bool {
+  match self {
+    :listed => other is :listed
+    :rearranged(_) => other is :rearranged(_)
+    :shuffled(seed) => other is :shuffled(other_seed) and seed == other_seed
+  }
+}
+
 // Whether a lap has each position of a list of this size exactly once.
 pub spec fn is_whole_lap(lap: [Size], size: Int) -> Bool {
   lap.size == size

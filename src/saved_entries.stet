@@ -29,6 +29,8 @@ pub fn SavedEntries.of<Item: Owned + Copy>(
   played: [Entry<Item>],
   queued: [Entry<Item>],
 ) -> (SavedEntries, List<Item>) {
+  claim result.0.describe(result.1, source, played, queued)
+
   var seen = Set.of(ids_of(source))
   removed = played.filter(each => each.origin is :source and seen.add(each.id))
   played_by_hand = played.filter(each => each.origin is :queued)
@@ -56,6 +58,7 @@ pub fn SavedEntries.restore<Item: Owned + Copy>(
 ) -> Entries<Item>? {
   claim if result is some(entries) {
     are_sound(entries.source, entries.played, entries.queued, next_id)
+      and @describe(items, entries.source, entries.played, entries.queued)
   }
 
   ids = @source + @removed + @played_by_hand + @queued
@@ -107,4 +110,20 @@ pub spec fn are_sound<Item: Owned + Copy>(
     and every each in all {
       each.id < next_id and every other in all { other.id != each.id or identical(other, each) }
     }
+}
+
+// Whether these ids and items are those of the entries. For `played`, it only covers the ids.
+pub spec fn SavedEntries.describe<Item: Owned + Copy>(
+  self,
+  items: [Item],
+  source: [Entry<Item>],
+  played: [Entry<Item>],
+  queued: [Entry<Item>],
+) -> Bool {
+  @source == source.map(each => each.id)
+    and @played == played.map(each => each.id)
+    and @queued == queued.map(each => each.id)
+    and items.size == @source.size + @removed.size + @played_by_hand.size + @queued.size
+    and (every at, each in source { identical(items[at], each.item) })
+    and every at, each in queued { identical(items[items.size - queued.size + at], each.item) }
 }

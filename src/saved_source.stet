@@ -27,6 +27,8 @@ pub EndedLap is Bytes
 
 // Keeps the latest `count` steps, and nothing that only those before them needed.
 pub fn Source.saved(self, count: Size) -> SavedSource {
+  claim result.has_lap_of(self)
+
   var saved = SavedSource {
     waiting: if @order is :listed { [] } else { @waiting.into_list() },
     place: @place,
@@ -46,6 +48,8 @@ fn Step.saved(self) -> SavedStep {
 
 // A drag only matters while its entry can still wait in that lap.
 fn SavedSource.forget_spent_drags(edit self, ids: [Id]) {
+  claim @place == old @place and @waiting == old @waiting and @order.plays_like(old @order)
+
   abandoned = @steps.size - @steps_since_restart
   for edit step in @steps[..abandoned] { step.ended = none }
 
@@ -76,6 +80,10 @@ pub fn SavedSource.restore<Item: Owned + Copy>(
 ) -> Source<Item>? {
   proved require entries.all_distinct(each => each.id)
   proved require @step_count() <= plays.size
+
+  claim if result is some(source) {
+    identical(source.entries, old entries) and (old self).has_lap_of(source)
+  }
 
   if not @has_sound_lap(entries.size) or not @has_sound_steps() { return none }
   ids = entries.map(each => each.id)
@@ -211,4 +219,10 @@ fn Step.blank() -> Step {
 
 spec fn SavedStep.is_of(self, step: Step) -> Bool {
   @is_choice == step.is_choice and @taken == step.taken and identical(@ended, step.ended)
+}
+
+pub spec fn SavedSource.has_lap_of<Item: Owned + Copy>(self, source: Source<Item>) -> Bool {
+  @place == source.place
+    and @order.plays_like(source.order)
+    and (@order is :listed or @waiting == source.waiting.items())
 }

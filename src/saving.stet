@@ -25,8 +25,7 @@ pub fn PlayQueue.save<Item: Bytes<Anywhere> + Owned + Copy>(
 ) -> List<u8> {
   claim envelope.is_sealed(result)
 
-  forgotten = if max_history is some(count) { max(@history().size - count, 0) } else { 0 }
-  played = @played[forgotten..]
+  played = @played[@forgotten_by(max_history)..]
   (entries, items) = SavedEntries.of(@source.entries, played, @queued.into_list())
   envelope.wrap(bytes.encode(SavedQueue {
     entries,
@@ -35,6 +34,10 @@ pub fn PlayQueue.save<Item: Bytes<Anywhere> + Owned + Copy>(
     next_id: @maker.next_id,
     repeat: @repeat,
   }))
+}
+
+fn PlayQueue.forgotten_by(self, max_history: Size?) -> Size {
+  if max_history is some(count) { max(@history().size - count, 0) } else { 0 }
 }
 
 // Returns the queue that was saved. It's safe to call with any bytes.
@@ -57,7 +60,9 @@ pub fn PlayQueue.restore<Item: Bytes<Anywhere> + Owned + Copy>(save: [u8]) -> Pl
 
 // Returns none if the queue would break a rule.
 fn SavedQueue.restore<Item: Owned + Copy>(take self, items: [Item]) -> PlayQueue<Item>? {
-  claim if result is some(queue) { queue.has_sound_entries() }
+  claim if result is some(queue) {
+    queue.has_sound_entries() and (old self).describes(items, queue, 0)
+  }
 
   if not 0 <= @next_id <= max_next_id { return none }
   entries = try @entries.restore(items, @next_id)
@@ -80,6 +85,27 @@ fn undoable_steps<Item: Owned + Copy>(played: [Entry<Item>]) -> Size {
   if played.is_empty() { 0 } else { played[1..].count(each => each.origin is :source) }
 }
 
+pub spec fn PlayQueue.next_id(self) -> Id { @maker.next_id }
+
 spec fn PlayQueue.has_sound_entries(self) -> Bool {
   saved_entries.are_sound(@source.entries, @played, @queued.items(), @maker.next_id)
+}
+
+// Whether this is a save of the queue, without its oldest plays. It says nothing of the way back.
+spec fn SavedQueue.describes<Item: Owned + Copy>(
+  self,
+  items: [Item],
+  queue: PlayQueue<Item>,
+  forgotten: Size,
+) -> Bool {
+  forgotten <= queue.played.size
+    and @entries.describe(
+      items,
+      queue.source.entries,
+      queue.played[forgotten..],
+      queue.queued.items(),
+    )
+    and @source.has_lap_of(queue.source)
+    and @next_id == queue.maker.next_id
+    and @repeat == queue.repeat
 }
