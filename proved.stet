@@ -144,7 +144,7 @@ pub fn damage_is_refused(
 // and the newest of its history. That a save is never refused is only tested.
 pub fn reopens_as_it_was(queue: PlayQueue<Text>, max_history: Size?) -> PlayQueue<Text>
     fails playqueue.BadSave {
-  spec history = queue.history().map(each => each.id)
+  spec history = queue.history()
   spec kept = min(max_history else history.size, history.size)
 
   claim if succeeds {
@@ -152,8 +152,8 @@ pub fn reopens_as_it_was(queue: PlayQueue<Text>, max_history: Size?) -> PlayQueu
       and result.repeat == queue.repeat
       and result.is_shuffled() == queue.is_shuffled()
       and result.next_id() == queue.next_id()
-      and result.history().map(each => each.id) == history[history.size - kept..]
-      and result.current()?.id == queue.current()?.id
+      and identical(result.history(), history[history.size - kept..])
+      and identical(result.current(), queue.current())
       and result.remaining() == queue.remaining()
       and every row: Size { identical(result.entry_at(row), queue.entry_at(row)) }
   }

@@ -1,21 +1,17 @@
-// A queue's entries as they're saved. Each has its item saved once, however often it has played, so
-// no save can give one id two items.
+// A queue's entries as they're saved, apart from their items.
+//
+// Each play has its item saved again, since each gets its own copy in memory. Otherwise a small
+// save could fill the memory, by having one large item play many times.
 
-import bytes { Bytes }
-import ./entry { Entry, Id }
+import bytes { Anywhere, Bytes }
+import ./entry { Entry, Id, Origin }
 
-// The first four lists have each entry once, in the order that their items are saved.
-pub type SavedEntries {
-  source: List<Id>,
-  // Source entries that only the history still has.
-  removed: List<Id>,
-  played_by_hand: List<Id>,
-  queued: List<Id>,
-  // The history, and then the current entry.
-  played: List<Id>,
-}
+// The items are saved in the order of these fields.
+pub type SavedEntries { source: List<Id>, played: List<Play>, queued: List<Id> }
 
 pub SavedEntries is Bytes
+
+data Play { id: Id, origin: Origin }
 
 pub data Entries<Item: Owned + Copy> {
   source: List<Entry<Item>>,
@@ -31,27 +27,20 @@ pub fn SavedEntries.of<Item: Owned + Copy>(
 ) -> (SavedEntries, List<Item>) {
   claim result.0.describe(result.1, source, played, queued)
 
-  var seen = Set.of(ids_of(source))
-  removed = played.filter(each => each.origin is :source and seen.add(each.id))
-  played_by_hand = played.filter(each => each.origin is :queued)
   saved = SavedEntries {
-    source: ids_of(source),
-    removed: ids_of(removed),
-    played_by_hand: ids_of(played_by_hand),
-    queued: ids_of(queued),
-    played: ids_of(played),
+    source: source.map(each => each.id),
+    played: played.map(each => Play { id: each.id, origin: each.origin }),
+    queued: queued.map(each => each.id),
   }
 
-  (saved, items_of(source) + items_of(removed) + items_of(played_by_hand) + items_of(queued))
+  (saved, items_of(source) + items_of(played) + items_of(queued))
 }
 
-pub fn SavedEntries.size(self) -> Int {
-  @source.size + @removed.size + @played_by_hand.size + @queued.size
-}
+pub fn SavedEntries.size(self) -> Int { @source.size + @played.size + @queued.size }
 
 // Gives the entries their items back. Returns none unless each has an item, and an id of its own
 // that won't be given out again.
-pub fn SavedEntries.restore<Item: Owned + Copy>(
+pub fn SavedEntries.restore<Item: Bytes<Anywhere> + Owned + Copy>(
   self,
   items: [Item],
   next_id: Id,
@@ -61,58 +50,66 @@ pub fn SavedEntries.restore<Item: Owned + Copy>(
       and @describe(items, entries.source, entries.played, entries.queued)
   }
 
-  ids = @source + @removed + @played_by_hand + @queued
-  if items.size != ids.size or not ids.all(id => 0 <= id < next_id) { return none }
+  if items.size != @size() or Set.of(@source).size != @source.size { return none }
 
-  first_by_hand = @source.size + @removed.size
-  all = List.filled_by(ids.size, at => {
-    Entry {
-      id: ids[at],
-      origin: if at < first_by_hand { :source } else { :queued },
-      item: items[at],
-    }
+  source =
+    List.filled_by(@source.size, at => Entry { id: @source[at], origin: :source, item: items[at] })
+  played = List.filled_by(@played.size, at => {
+    Entry { id: @played[at].id, origin: @played[at].origin, item: items[source.size + at] }
   })
 
-  index_of = entry.positions_by_id(all)
-  for at, id in ids {
-    if index_of.get(id) != at { return none }
-  }
+  queued = List.filled_by(@queued.size, at => {
+    Entry { id: @queued[at], origin: :queued, item: items[source.size + played.size + at] }
+  })
 
-  var played = List<Entry<Item>>()
-  for id in @played { played.push(all[try index_of.get(id)]) }
-
-  // A hand-queued entry plays once, and then isn't waiting.
-  if ids_of(played.filter(each => each.origin is :queued)) != @played_by_hand { return none }
-  Entries { source: all[..@source.size], played, queued: all[all.size - @queued.size..] }
+  if not have_own_ids(source + played + queued, next_id) { return none }
+  Entries { source, played, queued }
 }
 
-fn ids_of<Item: Owned + Copy>(entries: [Entry<Item>]) -> List<Id> { entries.map(each => each.id) }
+// Whether every id has been given out, and is only repeated by copies of one source entry.
+fn have_own_ids<Item: Bytes<Anywhere> + Owned + Copy>(entries: [Entry<Item>], next_id: Id) -> Bool {
+  claim if result { have_sound_ids(entries, next_id) }
+
+  index_of = entry.positions_by_id(entries)
+  for at, each in entries {
+    if not 0 <= each.id < next_id { return false }
+    if index_of[each.id] == at { continue }
+    other = entries[index_of[each.id]]
+    if each.origin is :queued or other.origin is :queued { return false }
+
+    // Items may have no `==`.
+    if bytes.encode(each.item) != bytes.encode(other.item) { return false }
+  }
+
+  true
+}
 
 fn items_of<Item: Owned + Copy>(entries: [Entry<Item>]) -> List<Item> {
   entries.map(each => each.item)
 }
 
-// Whether each id names one entry and won't be given out again, and a hand-queued entry waits once,
-// and only if it hasn't played.
 pub spec fn are_sound<Item: Owned + Copy>(
   source: [Entry<Item>],
   played: [Entry<Item>],
   queued: [Entry<Item>],
   next_id: Id,
 ) -> Bool {
-  all = source + queued + played
   source.all_distinct(each => each.id)
-    and queued.all_distinct(each => each.id)
     and (every each in source { each.origin is :source })
-    and (every each in queued {
-      each.origin is :queued and every other in played { other.id != each.id }
-    })
-    and every each in all {
-      each.id < next_id and every other in all { other.id != each.id or identical(other, each) }
-    }
+    and (every each in queued { each.origin is :queued })
+    and have_sound_ids(source + played + queued, next_id)
 }
 
-// Whether these ids and items are those of the entries. For `played`, it only covers the ids.
+// Whether none of these ids will be given out again, and no hand-queued entry shares its id.
+spec fn have_sound_ids<Item: Owned + Copy>(entries: [Entry<Item>], next_id: Id) -> Bool {
+  every at, each in entries {
+    each.id < next_id and every other_at, other in entries {
+      if each.origin is :queued and other.id == each.id { other_at == at }
+    }
+  }
+}
+
+// Whether these ids and items are those of the entries.
 pub spec fn SavedEntries.describe<Item: Owned + Copy>(
   self,
   items: [Item],
@@ -121,9 +118,10 @@ pub spec fn SavedEntries.describe<Item: Owned + Copy>(
   queued: [Entry<Item>],
 ) -> Bool {
   @source == source.map(each => each.id)
-    and @played == played.map(each => each.id)
+    and @played == played.map(each => Play { id: each.id, origin: each.origin })
     and @queued == queued.map(each => each.id)
-    and items.size == @source.size + @removed.size + @played_by_hand.size + @queued.size
+    and items.size == source.size + played.size + queued.size
     and (every at, each in source { identical(items[at], each.item) })
-    and every at, each in queued { identical(items[items.size - queued.size + at], each.item) }
+    and (every at, each in played { identical(items[source.size + at], each.item) })
+    and every at, each in queued { identical(items[source.size + played.size + at], each.item) }
 }

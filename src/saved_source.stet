@@ -30,9 +30,9 @@ pub fn Source.saved(self, count: Size) -> SavedSource {
   claim result.has_lap_of(self)
 
   var saved = SavedSource {
-    waiting: if @order is :listed { [] } else { @waiting.into_list() },
+    waiting: if @order is :listed { [] } else { (copy @waiting).into_list() },
     place: @place,
-    order: @order,
+    order: copy @order,
     steps: @steps.last_items(count).map(step => step.saved()),
     steps_since_restart: min(@steps_since_restart, count),
   }

@@ -26,7 +26,7 @@ pub fn PlayQueue.save<Item: Bytes<Anywhere> + Owned + Copy>(
   claim envelope.is_sealed(result)
 
   played = @played[@forgotten_by(max_history)..]
-  (entries, items) = SavedEntries.of(@source.entries, played, @queued.into_list())
+  (entries, items) = SavedEntries.of(@source.entries, played, (copy @queued).into_list())
   envelope.wrap(bytes.encode(SavedQueue {
     entries,
     items: bytes.encode(items),
@@ -59,7 +59,10 @@ pub fn PlayQueue.restore<Item: Bytes<Anywhere> + Owned + Copy>(save: [u8]) -> Pl
 }
 
 // Returns none if the queue would break a rule.
-fn SavedQueue.restore<Item: Owned + Copy>(take self, items: [Item]) -> PlayQueue<Item>? {
+fn SavedQueue.restore<Item: Bytes<Anywhere> + Owned + Copy>(
+  take self,
+  items: [Item],
+) -> PlayQueue<Item>? {
   claim if result is some(queue) {
     queue.has_sound_entries() and (old self).describes(items, queue, 0)
   }

@@ -1,6 +1,6 @@
 // Saves that were tampered with, and then given the right size and checksum.
 import bytes { Bytes }
-import playqueue { Entry, Repeat }
+import playqueue { Entry, Origin, Repeat }
 import random
 import ../src/envelope
 import ./letters { Letters, playing, press_next }
@@ -9,13 +9,8 @@ import ./sessions { are_distinct, lap_ids, source_ids }
 // Format 1, with none of its rules.
 data Save is Bytes { entries: Ids, items: List<u8>, source: Source, next_id: Int, repeat: Repeat }
 
-data Ids {
-  source: List<Int>,
-  removed: List<Int>,
-  played_by_hand: List<Int>,
-  queued: List<Int>,
-  played: List<Int>,
-}
+data Ids { source: List<Int>, played: List<Play>, queued: List<Int> }
+data Play { id: Int, origin: Origin }
 
 data Source {
   waiting: List<Int>,
@@ -82,7 +77,9 @@ test "a save that isn't tampered with comes through unchanged" {
 }
 
 test "every entry has one item and an id of its own" {
-  expect is_refused(listed(), (edit save) => { save.items = bytes.encode("abcdefQ".char_list()) })
+  letters = each("abcdefaQbcR", "abcdefaQbc", "abcdefaQbcRR", "abcdefaQXcR")
+  expect is_refused(listed(), (edit save) => { save.items = bytes.encode(letters.char_list()) })
+    == (letters != "abcdefaQbcR")
   expect is_refused(listed(), (edit save) => { save.entries.queued = [] })
   expect is_refused(listed(), (edit save) => { save.entries.source[5] = 4 })
   expect is_refused(listed(), (edit save) => { save.entries.queued = [each(0, 6, -1)] })
@@ -104,7 +101,10 @@ test "no id will be given out again, and they won't run out" {
 }
 
 test "a hand-queued entry plays once" {
-  expect is_refused(listed(), (edit save) => save.entries.played.push(each(6, 7, 8)))
+  expect is_refused(listed(), (edit save) => {
+    save.entries.played.push(Play { id: each(0, 5, 6, 7, 8), origin: :queued })
+    save.items = bytes.encode("abcdefaQbcQR".char_list())
+  })
 }
 
 test "no entry waits twice, or while it's playing, or outside the source" {
@@ -121,8 +121,12 @@ test "playback is on the latest source entry to play" {
 }
 
 test "Previous can go back through all of the history" {
-  expect is_refused(listed(), (edit save) => save.entries.played.insert(0, 0))
-  expect is_refused(listed(), (edit save) => { save.entries.played.remove(2) })
+  expect is_refused(listed(), (edit save) => save.source.steps.insert(0, save.source.steps[0]))
+  expect is_refused(listed(), (edit save) => {
+    save.source.steps.remove(0)
+    save.source.steps_since_restart = 1
+  })
+
   expect is_refused(listed(), (edit save) => { save.source.steps_since_restart = each(-1, 3) })
   expect is_refused(listed(), (edit save) => { save.source.steps[1].on = each(none, some(4)) })
   expect is_refused(listed(), (edit save) => { save.source.steps[1].was_at_start = true })
@@ -132,11 +136,11 @@ test "Previous can go back through all of the history" {
 
 test "no entry gets a second turn in a shuffled lap, or in one that Previous reopens" {
   expect is_refused(shuffled(3), (edit save) => {
-    save.source.waiting.push(save.entries.played[each(0..3)])
+    save.source.waiting.push(save.entries.played[each(0..3)].id)
   })
 
   expect is_refused(shuffled(8), (edit save) => {
-    save.source.steps[5].taken.push(save.entries.played[each(0..5)])
+    save.source.steps[5].taken.push(save.entries.played[each(0..5)].id)
   })
 
   expect is_refused(shuffled(8), (edit save) => {

@@ -103,6 +103,13 @@ test "a caller's record can be an item" {
   expect reopened(queue).source_entries() == queue.source_entries()
 }
 
+test "a save is no smaller than the items that it restores, however often one has played" {
+  var queue = PlayQueue<Text>.new(["x".repeat(1000)])
+  queue.set_repeat(:all)
+  for _ in 0..100 { queue.next() }
+  expect queue.save().size >= reopened(queue).history().sum(entry => entry.item.size)
+}
+
 // A stored function can't be saved.
 type Slide { caption: fn(Int) -> Text }
 
