@@ -1,5 +1,6 @@
 // The order of a whole lap. A shuffled lap's order comes from its seed, and each seed leads to the
-// next, so laps that haven't begun can be listed just as they'll play.
+// next, so laps that haven't begun can be listed just as they'll play. A save holds just the seed,
+// so the laps that one gives must never change.
 
 import random
 import ./entry { Id }

@@ -7,7 +7,8 @@ part of playqueue
 const max_next_id = 1 << 62
 
 // The contents of a save. Its items are a list that's encoded by itself, so that items of another
-// kind can be told from damage.
+// kind can be told from damage. A change to any type in it needs a new `envelope.latest_format`,
+// and the old formats still have to open.
 data SavedQueue is Bytes {
   entries: SavedEntries,
   items: List<u8>,

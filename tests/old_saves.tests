@@ -1,0 +1,98 @@
+// Saves that earlier versions wrote, each named for its format. Players have saves like these, so
+// never write one again, or change the rows that it opens with. Add samples for each new format.
+//
+// What's expected was taken from the queues that were saved, and not from restored ones.
+import bytes { Bytes }
+import playqueue { Entry, PlayQueue }
+
+const shuffled_texts: [u8] = embed "saves/1-shuffled-texts.save"
+const dragged_records: [u8] = embed "saves/1-dragged-records.save"
+const chosen_numbers: [u8] = embed "saves/1-chosen-numbers.save"
+
+data Song is Bytes { title: Text, length: Duration }
+
+test "format 1: texts on repeat, after a shuffle, a skip, a lap's end, a choice and a removal" {
+  queue = PlayQueue<Text>.restore(shuffled_texts)
+  expect queue.is_shuffled() and queue.repeat is :all
+  expect story(queue, "X", text => text) == """
+    a:0 c:2 a:3 é:4 f:5
+    a:0 é:4 P*6 f:5 c:2 b:1 b:1
+    Q*7 a:3 é:4 c:2 f:5 a:0 f:5 é:4 a:3 c:2 f:5 a:0 c:2 é:4 a:3 a:0 f:5 é:4 c:2 a:3
+    [a:0] Q*7 a:3 é:4 X:8 c:2 f:5 a:0 f:5 é:4
+    [b:1] Q*7 a:0 a:3 é:4 X:8 c:2 f:5 a:0 f:5
+    [b:1] Q*7 a:0 c:2 f:5 a:3 é:4 X:8 a:0 a:3
+    [c:2] Q*7 X:8 a:0 c:2 f:5 a:3 X:8 é:4 a:0
+    [f:5] Q*7 c:2 X:8 a:0 c:2 f:5 a:3 X:8 é:4
+    [P*6] Q*7 f:5 c:2 X:8 a:0 c:2 f:5 a:3 X:8
+    [é:4] P*6 Q*7 f:5 c:2 X:8 a:0 c:2 f:5 a:3
+    [a:0] P*6 Q*7 a:3 é:4 f:5 c:2 X:8 a:0 c:2
+    """
+}
+
+test "format 1: records, with a dragged lap on each side of a choice" {
+  queue = PlayQueue<Song>.restore(dragged_records)
+  added = Song { title: "X", length: 9m }
+  expect not queue.is_shuffled() and queue.repeat is :one
+  expect story(queue, added, song => "{song.title}{song.length}") == """
+    a60s:0 b120s:1 c180s:2 d240s:3 e300s:4 f360s:5
+    a60s:0 f360s:5
+    b120s:1 f360s:5 d240s:3 e300s:4
+    [a60s:0] b120s:1 f360s:5 d240s:3 e300s:4 X540s:6
+    [f360s:5] b120s:1 c180s:2 d240s:3 e300s:4 X540s:6
+    [a60s:0] f360s:5 b120s:1 c180s:2 d240s:3 e300s:4 X540s:6
+    """
+}
+
+test "format 1: numbers, after eleven choices and with a limited history" {
+  queue = PlayQueue<Int>.restore(chosen_numbers)
+  expect not queue.is_shuffled() and queue.repeat is :off
+  expect story(queue, 9, number => "{number}") == """
+    -5:0 0:1 70000:2 300:3
+    70000:2 -5:0 0:1 70000:2 -5:0 0:1 70000:2 -5:0 0:1 70000:2 -5:0
+    70000:2 300:3
+    [0:1] 70000:2 300:3 9:4
+    [-5:0] 0:1 70000:2 300:3 9:4
+    [70000:2] 300:3 9:4
+    [0:1] 70000:2 300:3 9:4
+    [-5:0] 0:1 70000:2 300:3 9:4
+    [70000:2] 300:3 9:4
+    [0:1] 70000:2 300:3 9:4
+    [-5:0] 0:1 70000:2 300:3 9:4
+    [70000:2] 300:3 9:4
+    [0:1] 70000:2 300:3 9:4
+    [-5:0] 0:1 70000:2 300:3 9:4
+    [70000:2] 300:3 9:4
+    """
+}
+
+// Lists the source, the history and the upcoming rows. It then appends an item, and lists what's
+// current and upcoming at each press of Previous.
+fn story<Item: Owned + Copy>(
+  take queue: PlayQueue<Item>,
+  added: Item,
+  name: fn(Item) -> Text,
+) -> Text {
+  var lines: List<Text> = [
+    listed(queue.source_entries(), name),
+    listed(queue.history(), name),
+    listed(queue.upcoming(20), name),
+  ]
+
+  queue.insert_source(queue.source_entries().size, [added])
+  while queue.current() is some(current) {
+    lines.push("[{listed([current], name)}] {listed(queue.upcoming(9), name)}")
+    if not queue.previous() { break }
+  }
+
+  lines.join("\n")
+}
+
+// Shows each item and its id, with a star between them if it was queued by hand.
+fn listed<Item: Owned + Copy>(entries: [Entry<Item>], name: fn(Item) -> Text) -> Text {
+  entries
+    .map(entry => {
+      mark = if entry.origin is :queued { "*" } else { ":" }
+      "{name(entry.item)}{mark}{entry.id}"
+    })
+    .join(" ")
+}
