@@ -40,13 +40,63 @@ A *position* is an index into the source, a *row* is an index into the upcoming 
 | `update_source(items)` | Takes a new version of the source, and works out the edits. Items have to be usable as a Map's keys. |
 | `switch_source(items)` | Changes to another list, from its start. |
 | `trim_history(count)` | Forgets older plays. Otherwise the history keeps growing. |
+| `save()`, `save(max_history: count)`, `PlayQueue<Item>.restore(bytes)` | Turn a queue into bytes, and back. See below. |
 
 Previous from an entry that `play_source` chose brings back the lap that the choice ended, unless shuffle has changed or the list was switched since. Only the latest ten choices keep their lap, at 8 bytes for each entry that was waiting. Going back from an older one stays in the lap that it began.
 
 A bad row or position fails with a `Refusal`. Source edits, shuffling, choosing and Previous take time in proportion to the source: measured, about a millisecond for 10,000 entries, and a tenth or two of a second for a million. `update_source` of a wholly reordered million takes about a second, or two if it's nearly all repeats.
 
+## Saving
+A restored queue goes on exactly as the saved one would have, with the same ids, later laps and way back. You store the bytes:
+
+```stet
+import io
+import player/playqueue { PlayQueue }
+
+fn main() {
+  var queue = PlayQueue<Text>.new(["Dawn", "Rain", "Tide"])
+  queue.next()
+  io.save("queue.save", queue.save(max_history: 100))
+
+  // In a later run:
+  saved = io.read("queue.save")
+  var reopened = PlayQueue<Text>.restore(saved) catch reason {
+    Log.line("can't carry on: {reason}")
+    if reason is :newer_format(_) { return }  // Leave it for the version that wrote it.
+    PlayQueue<Text>.new([])
+  }
+
+  // The list may have changed meanwhile. This prints Snow and Tide.
+  reopened.update_source(["Dawn", "Snow", "Tide"])
+  for entry in reopened.upcoming(10) { Console.print(entry.item) }
+}
+```
+
+Items can be texts, whole numbers, or your own records that say `is Bytes` and don't contain themselves, as in `data Song is Bytes { title: Text, length: Duration }`. Only these two calls ask for that. `stet doc SCHEMAS` says how such a record can change and still open.
+
+`max_history` saves the queue as `trim_history` would have left it, and doesn't trim the live one. A queue that hasn't changed gives the same bytes, even after a restore, so you can skip the write. A save opens in every later version, and tests/saves/ has samples that check this.
+
+`restore` takes any bytes, and fails with a `BadSave`:
+
+| Reason | What it means |
+|-|-|
+| `:damaged` | It's damaged or isn't a save, or its queue would break a rule. |
+| `:newer_format(number)` | It's intact, but a later version wrote it. |
+| `:wrong_items` | Its items can't be read as the kind that you asked for. |
+
+Both calls take time in proportion to the save. These were measured on a shuffled list of whole numbers, after 1,000 plays unless it says otherwise:
+
+| Size, time to save, time to restore | 10,000 entries | A million |
+|-|-|-|
+| Shuffled | 79 KB, 0.3 ms, 1 ms | 12 MB, 0.15 s, 0.2 s |
+| Unshuffled | 60 KB, 0.1 ms, 0.6 ms | 8 MB, 0.01 s, 0.1 s |
+| Texts of 20 bytes | 288 KB, 0.5 ms, 1.3 ms | 29 MB, 0.2 s, 0.3 s |
+| After a whole lap | 249 KB, 1 ms, 3 ms | 36 MB, 0.2 s, 0.8 s |
+| The same, with `max_history: 100` | 42 KB, 0.1 ms, 0.6 ms | 8 MB, 0.01 s, 0.15 s |
+| After ten choices, which each keep a lap | 279 KB, 0.5 ms, 4 ms | 52 MB, 0.1 s, 0.9 s |
+
 ## What's proved
-These hold for calls that return, and are checked with items that are Ints or Texts. The claims on single calls are in playqueue.stet, and those on several are in proved.stet.
+These hold for calls that return, and are checked with items that are Ints or Texts. The claims on single calls are in playqueue.stet and src/saving.stet, and those on several are in proved.stet.
 
 **The upcoming list**
 - It's exactly what repeated presses of Next play, through any number of laps, shuffled or not.
@@ -73,7 +123,12 @@ These hold for calls that return, and are checked with items that are Ints or Te
 - Only the calls for them change the repeat mode, or turn shuffle on or off.
 - A refused call changes nothing. A call is refused only for a row or a position that isn't there, a change to a later lap, or a hand-queued item dragged behind the source.
 
+**Saving**
+- A queue that's restored from a save has the same current entry, source, modes and next id, the same upcoming list through any number of laps, and as much of the newest history as was asked for. Saving only reads the queue, which the compiler enforces.
+- A save that's cut short, has bytes added at its end, or has one byte changed is refused as damaged.
+
 ## What's checked on every call
+- That a restored queue keeps the rules, whatever the bytes. The checks are proved to ensure that no entry is in a lap's waiting rows twice, that no two source entries share an id and no hand-queued one shares its own, that no entry's id will be given out again, and that Previous has a step for each source entry in the history.
 - That `update_source` pairs each item with an equal one, and uses none twice. The diff and the search that it relies on aren't proved.
 - Indexes that aren't proved to be in range.
 
@@ -86,5 +141,8 @@ By examples, by random sessions that mix every call, and by laps of a million en
 - Going back over several choices in a row, on through a restored lap, or from a choice whose own lap had a drag or a removal.
 - That an edit, or a skip of more than one row, leaves the later laps in their order, and that drags and removals last for one lap.
 - Shuffles and the rows of new entries are even, and a shuffled lap doesn't open with the entry that closed the one before.
+- That a save is never refused when it's intact and its items are of the right kind, and that the other two reasons are given when they should be.
+- That Previous and edits do in a restored queue what they would have in the saved one, with or without a limit. That saving it gives the same bytes, and that a limited save holds nothing that only forgotten plays needed.
+- That the checks on a crafted save ensure the other rules: that its steps lead back through its history, that an id has one item, and that nothing that has played waits again in a shuffled lap.
 - That a hand-queued item's id is its own.
 - No call panics.

@@ -31,6 +31,9 @@ fn main() {
   queue.unshuffle()
   queue.set_repeat(:all)
   show("In order, on repeat", queue)
+
+  save = queue.save(max_history: 0)
+  show("Reopen, no history", PlayQueue<Text>.restore(save))
 }
 
 fn show(event: Str, queue: PlayQueue<Text>) {
