@@ -1,7 +1,7 @@
 # Notes
 
 ## Open questions
-- Should a save open as another kind of item, if its items can be read that way? It's read as yes, so that a caller's record can gain a field. A save doesn't name its kind, so one of Chars also opens as whole numbers, and one with no items opens as any kind.
+- What should bringing up an entry do if it has already played in this shuffled lap? An entry with no row is meant to get one, but that lap would then play it twice, against rule 2. So its item is queued by hand at the top instead, with a new id. Next still plays it, and the lap stays as it was.
 
 ## Rules that must always hold
 1. The upcoming list is exactly what I'll hear if I keep pressing Next.
@@ -15,6 +15,8 @@
 9. After I close the player and open it again, everything goes on exactly as if I hadn't, apart from history that I chose not to save.
 10. A damaged save is refused, and whatever is restored keeps all the rules of a queue.
 11. Saving never changes what's playing, what has played or what's to come.
+12. The song that I bring up is the next one that Next plays.
+13. Bringing a song up never interrupts what's playing, and never drops or reorders the other rows that were waiting.
 
 ## Other rules
 - The history is the way back: Previous makes its last entry current again, and what was current is upcoming again.
@@ -32,6 +34,10 @@
 - Going back into the lap before forgets any drags and removals in the one that's left. Entries that were added since the lap before ended join it, unless it's unshuffled and they're behind playback. If it's shuffled or has a dragged or removed row, they come last.
 - Going back to before a switch of lists leaves the new list's lap as it is, with its drags and removals.
 - A source entry that's dragged ahead of a hand-queued item becomes hand-queued, with a new id. A hand-queued item can't be dragged behind a source entry.
+- Bringing up an entry drags its row in this lap to the top, so it becomes hand-queued if any item is. If the row is already there, nothing changes.
+- An entry that's brought up with no row in this lap gets one, and counts as dragged, even if the next lap was about to open with it. The exception is one that has played in this shuffled lap, even in a play that's been trimmed, whose item is queued by hand instead.
+- The latest source entry to play can't be brought up, even if a hand-queued item has played since.
+- Previous to an entry that's waiting again, because it was brought up, takes its row out of the lap.
 - Drags and removals of source rows last until the lap ends or shuffle changes.
 - Unshuffled, playback follows the current entry when it's moved, and an entry that's added behind it waits for the next lap. Once a source row has been dragged or removed, the lap keeps the listener's order, and moves in the source show from the next lap.
 - A new entry joins such a lap if it comes after the current entry in the source, or after any that's waiting. One that's added just behind playback waits for the next lap, even after Previous.
@@ -47,6 +53,7 @@
 - `update_source` takes as few items to have moved as it can. Past 100 moves, where dropping one copy of a song and adding a copy of another counts as a move, it may read in more. In a list with many repeats, playback can then jump to another copy's place.
 - Saving twice gives the same bytes, and so does saving a queue that was just restored from them.
 - A save with a limit restores as if the history had been trimmed to it, and holds nothing that only the forgotten plays needed.
+- A save opens as any kind of item that can read its items. So a record can gain a field, a save of Chars also opens as whole numbers, and one with no items opens as any kind.
 - A save is judged first on whether it's intact, then on its format, and then on its items. So a newer save with a changed byte is damaged.
 - Bytes that look intact are refused as damaged unless their queue keeps every rule. That includes one that has used over half of the ids that an Int can hold, since it could run out.
 - A save opens in every later version, with the same upcoming list, shuffled laps too.
