@@ -25,7 +25,12 @@ pub type BadSave = envelope.BadSave
 pub type Repeat = off | all | one
 
 // Why a call failed. A call that fails changes nothing.
-pub type Refusal = no_such_row(Int) | no_such_position(Int) | in_later_lap(Int) | behind_source
+pub type Refusal =
+  | no_such_row(Int)
+  | no_such_position(Int)
+  | in_later_lap(Int)
+  | behind_source
+  | latest_to_play(Int)
 
 Refusal is Shown {
   fn text(self) -> Text {
@@ -34,6 +39,7 @@ Refusal is Shown {
       :no_such_position(position) => "the source has no position {position}"
       :in_later_lap(row) => "row {row} can't be changed until its lap begins"
       :behind_source => "a hand-queued item can't go behind an entry of the source"
+      :latest_to_play(position) => "position {position} is the latest entry of the source to play"
     }
   }
 }
@@ -68,6 +74,7 @@ pub type PlayQueue<Item: Owned + Copy> {
     play_next,
     add_to_queue,
     drag,
+    bring_up,
     remove,
   ] { identical(@queued, old @queued) }
 
@@ -93,7 +100,7 @@ pub type PlayQueue<Item: Owned + Copy> {
   claim every pub method except [shuffle, unshuffle] { @is_shuffled() == (old self).is_shuffled() }
 
   // Nothing else makes a lap stop following the source's order. Previous can reopen one that had.
-  claim every pub method except [drag, remove, previous] {
+  claim every pub method except [drag, bring_up, remove, previous] {
     old @source.order is :rearranged(_) or @source.order is not :rearranged(_)
   }
 
@@ -266,6 +273,18 @@ pub fn PlayQueue.drag(edit self, from: Int, to: Int) fails Refusal {
       @queued.insert(to, dragged)
     }
     (false, true) => @queued.insert(to, @maker.make(:queued, @source.remove_row(from - by_hand)))
+  }
+}
+
+// Makes an entry of the source what Next plays, by dragging its row in this lap to the top. If it
+// has no row, it gets one. But a shuffled lap plays an entry only once, so if it has played there,
+// its item is queued by hand instead. This takes time in proportion to the source's size.
+pub fn PlayQueue.bring_up(edit self, position: Int) fails Refusal {
+  @check_position(position)
+  if @source.is_on(position) { fail :latest_to_play(position) }
+  match @source.find_or_add_row(position) {
+    some(row) => @drag(@queued.size + row, 0)
+    none => @play_next(@source.entries[position].item)
   }
 }
 

@@ -11,6 +11,11 @@ pub type Order = listed | rearranged(dragged: Box<Set<Id>>) | shuffled(seed: u64
 
 pub fn Order.is_shuffled(self) -> Bool { self is :shuffled(_) }
 
+// Stops a lap from following the list's order.
+pub fn Order.rearrange(edit self) {
+  if self is :listed { self = :rearranged(Box.of(Set<Id>())) }
+}
+
 pub fn Order.has_drags_only_below(self, limit: Id) -> Bool {
   :rearranged(dragged) = self else return true
   dragged.all(id => id < limit)

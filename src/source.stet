@@ -143,8 +143,24 @@ pub fn Source.move_row(edit self, from: Size, to: Size) {
 
   if from == to { return }
   position = @take_row(from)
-  @waiting.insert(to, position)
-  if edit @order is :rearranged(dragged) { dragged.add(@entries[position].id) }
+  @drop_at(to, position)
+}
+
+pub fn Source.is_on(self, position: Int) -> Bool { @place is :on(playing) and playing == position }
+
+// Returns an entry's row in this lap. One that has none gets the first, as if it was dragged there,
+// unless that could be its second play in a shuffled lap.
+pub fn Source.find_or_add_row(edit self, position: Size) -> Size? {
+  proved require position < @entries.size, not @is_on(position)
+
+  for row, waiting in @waiting {
+    if waiting == position { return row }
+  }
+
+  if @order.is_shuffled() { return none }
+  @order.rearrange()
+  @drop_at(0, position)
+  0
 }
 
 // Takes an entry out of this lap, and returns its item.
@@ -156,8 +172,17 @@ pub fn Source.remove_row(edit self, row: Size) -> ignorable Item {
 }
 
 fn Source.take_row(edit self, row: Size) -> Size {
-  if @order is :listed { @order = :rearranged(Box.of(Set<Id>())) }
+  @order.rearrange()
   @waiting.remove(row)
+}
+
+// Ends the drag of an entry that has no row.
+fn Source.drop_at(edit self, row: Size, position: Size) {
+  proved require @order is not :listed, not @is_on(position)
+  proved require position < @entries.size, not @waiting.items().has(position)
+
+  @waiting.insert(row, position)
+  if edit @order is :rearranged(dragged) { dragged.add(@entries[position].id) }
 }
 
 fn Source.play_waiting(edit self, row: Size) -> Entry<Item> {

@@ -70,4 +70,5 @@ test "a refusal says what was wrong" {
   expect "{Refusal.no_such_position(-1)}" == "the source has no position -1"
   expect "{Refusal.in_later_lap(6)}" == "row 6 can't be changed until its lap begins"
   expect "{Refusal.behind_source}" == "a hand-queued item can't go behind an entry of the source"
+  expect "{Refusal.latest_to_play(2)}" == "position 2 is the latest entry of the source to play"
 }
