@@ -51,10 +51,11 @@
 - The rule for Previous to a removed entry also covers a lap with a dragged or removed row. That lap gains all that lies between the place where it carries on and the entry that Previous leaves.
 - Where `update_source` can't tell from their neighbors which of two equal items was removed, it picks one. `remove_source` says exactly. Equal items that were moved keep their order.
 - `update_source` takes as few items to have moved as it can. Past 100 moves, where dropping one copy of a song and adding a copy of another counts as a move, it may read in more. In a list with many repeats, playback can then jump to another copy's place.
-- Saving twice gives the same bytes, and so does saving a queue that was just restored from them.
+- Saving twice gives the same bytes, and so does saving a queue that was just restored from them, unless they're in an older format.
 - A save with a limit restores as if the history had been trimmed to it, and holds nothing that only the forgotten plays needed.
 - A save opens as any kind of item that can read its items. So a record can gain a field, a save of Chars also opens as whole numbers, and one with no items opens as any kind.
 - A save is judged first on whether it's intact, then on its format, and then on its items. So a newer save with a changed byte is damaged.
 - Bytes that look intact are refused as damaged unless their queue keeps every rule. That includes one that has used over half of the ids that an Int can hold, since it could run out.
 - A save opens in every later version, with the same upcoming list, shuffled laps too.
+- A save in format 1 doesn't say which rows a shuffled lap had skipped or removed, so bringing one of those up queues it by hand, as if it had played.
 - Saving takes time in proportion to what's saved, and restoring takes time and memory in proportion to the bytes given.

@@ -28,6 +28,7 @@ pub fn Source.absorb(edit self, take entries: List<Entry<Item>>) {
   mixed = slots(kept, added, place, @order, entries)
   rows = fill_slots(mixed, kept, came_from)
   @waiting = still_to_play(rows, place, @order, entries.size)
+  @missed.retain(id => moved_to[old_position_of[id]] is not none)
   @place = place
   @entries = entries
 

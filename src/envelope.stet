@@ -11,7 +11,7 @@ const magic = "PlyQ"
 const header_size = 16
 const checksum_size = 4
 
-pub const latest_format: u32 = 1
+pub const latest_format: u32 = 2
 
 // Why a save can't be restored.
 pub type BadSave = damaged | newer_format(Int) | wrong_items

@@ -22,7 +22,7 @@ type Step {
   }
 
 // Any entry whose id is above `newest` was added after the lap ended.
-type EndedLap { order: Order, newest: Id }
+type EndedLap { order: Order, newest: Id, missed: List<Id> = [] }
 
 // Records a step that's about to take this lap's first `taken` rows.
 fn Source.record_step(edit self, taken: Size, ends_lap: Bool, is_choice: Bool = false) {
@@ -36,7 +36,7 @@ fn Source.record_step(edit self, taken: Size, ends_lap: Bool, is_choice: Bool = 
     was_at_start: @place == :before(0),
     taken: List.filled_by(taken, row => @entries[@waiting[row]].id),
     ended: if ends_lap {
-      @ids().max().map(newest => EndedLap { order: @order, newest })
+      @ids().max().map(newest => EndedLap { order: @order, newest, missed: @missed })
     } else {
       none
     },
@@ -147,6 +147,7 @@ fn Source.put_back(edit self, returned: [Size], place: Place?) {
   is_returned = Set.of(returned)
   rows = returned + @waiting.into_list().filter(position => not is_returned.has(position))
   @waiting = still_to_play(rows, @place, @order, @entries.size)
+  @missed = @still_missed(@missed)
 
   spec before = (old self).waiting.items()
   spec returned_ids = ids_at(returned, @id_list())
@@ -183,10 +184,20 @@ fn Source.reopen(edit self, lap: EndedLap, returned: [Size], place: Place?) {
   reached = if @order is :shuffled(_) { 0 } else { @place.first_ahead(returned) }
   rows = returned + added.filter(position => position >= reached)
   @waiting = still_to_play(rows, @place, @order, @entries.size)
+  @missed = @still_missed(lap.missed)
 
   proof filter_all(rows, position => @place != :on(position))
 
   prove every position in @waiting.items() { @waiting_ids().has(@id_list()[position]) }
+}
+
+// Returns those of these entries that are in the list, and are neither waiting nor playing.
+fn Source.still_missed(self, missed: [Id]) -> List<Id> {
+  if missed.is_empty() { return [] }
+  var left_out = Set.of(missed)
+  for position in @waiting { left_out.swap_remove(@entries[position].id) }
+  if @place is :on(position) { left_out.swap_remove(@entries[position].id) }
+  @ids().filter(id => left_out.has(id))
 }
 
 pub fn Source.keep_last_steps(edit self, count: Size) {

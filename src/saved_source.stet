@@ -9,6 +9,8 @@ pub type SavedSource {
   order: Order,
   steps: List<SavedStep>,
   steps_since_restart: Size,
+  // Format 1 doesn't have this, here or in an EndedLap.
+  missed: List<Id> = [],
 }
 
 pub SavedSource is Bytes
@@ -35,6 +37,7 @@ pub fn Source.saved(self, count: Size) -> SavedSource {
     order: copy @order,
     steps: @steps.last_items(count).map(step => step.saved()),
     steps_since_restart: min(@steps_since_restart, count),
+    missed: @missed,
   }
 
   saved.forget_spent_drags(@ids())
@@ -88,6 +91,7 @@ pub fn SavedSource.restore<Item: Owned + Copy>(
   if not @has_sound_lap(entries.size) or not @has_sound_steps() { return none }
   ids = entries.map(each => each.id)
   if not @names_only_ids_below(next_id) or not @leads_back_through(plays, ids) { return none }
+  if not @has_sound_misses(ids) { return none }
   if @order.is_shuffled() and not @gives_one_turn_each(ids) { return none }
 
   waiting = still_to_play(@waiting, @place, @order, entries.size)
@@ -108,6 +112,7 @@ pub fn SavedSource.restore<Item: Owned + Copy>(
   Source {
     entries,
     waiting,
+    missed: take @missed,
     place: @place,
     order: take @order,
     steps,
@@ -192,24 +197,40 @@ fn is_on_play(on: Id?, played: Id, in_list: Set<Id>) -> Bool {
   on == played or not (in_list.has(played) or on is some(id) and in_list.has(id))
 }
 
-// Whether no entry gets two turns in this lap, or in one that Previous can reopen. Only a shuffle
+// Whether only shuffled laps have missed entries, and this one's are in the list and not waiting.
+fn SavedSource.has_sound_misses(self, ids: [Id]) -> Bool {
+  if not @order.is_shuffled() {
+    return @missed.is_empty()
+      and not @steps.any(step => step.ended is some(lap) and not lap.missed.is_empty())
+  }
+
+  missed = Set.of(@missed)
+  ids.count(id => missed.has(id)) == @missed.size
+    and not @waiting.any(position => missed.has(ids[position]))
+}
+
+// Whether no entry can play twice in this lap, or in one that Previous can reopen. Only a shuffle
 // needs that, since an unshuffled lap plays an entry again if it's moved ahead of playback.
 fn SavedSource.gives_one_turn_each(self, ids: [Id]) -> Bool {
   in_list = Set.of(ids)
   var had_turn = Set<Id>()
   for step in @steps.last_items(@steps_since_restart) {
     if step.on is some(id) { had_turn.add(id) }
-    for id in step.taken {
-      if not had_turn.add(id) { return false }
-    }
+    if step.taken.any(id => had_turn.has(id)) { return false }
+
+    // A step passed over all but the last entry that it took, so the others can be brought up.
+    if step.taken.last() is some(id) { had_turn.add(id) }
+    lap = step.ended else continue
+    if lap.missed.any(id => had_turn.has(id)) { return false }
 
     // Reopening a lap gives a turn to every entry that's newer than it.
-    lap = step.ended else continue
     if had_turn.any(id => id > lap.newest and in_list.has(id)) { return false }
     had_turn = Set()
   }
 
-  not @waiting.any(position => had_turn.has(ids[position]))
+  if @place is :on(position) { had_turn.add(ids[position]) }
+  not @missed.any(id => had_turn.has(id))
+    and not @waiting.any(position => had_turn.has(ids[position]))
 }
 
 // Stands in for the oldest play's step, which is never undone.

@@ -44,6 +44,9 @@ pub type Source<Item: Owned + Copy> {
   pub readonly entries: List<Entry<Item>>,
   // The positions that this lap has yet to play, in the order that it will.
   pub readonly waiting: Deque<Size>,
+  // The entries that a shuffled lap has lost without playing them, by a skip, a removal or a drag
+  // among the hand-queued items. The history can't say which they are, since it may be trimmed.
+  missed: List<Id> = [],
   place: Place = :before(0),
   pub readonly order: Order = :listed,
   // One for each play that can be undone. A restart abandons the laps of the steps before it.
@@ -149,7 +152,7 @@ pub fn Source.move_row(edit self, from: Size, to: Size) {
 pub fn Source.is_on(self, position: Int) -> Bool { @place is :on(playing) and playing == position }
 
 // Returns an entry's row in this lap. One that has none gets the first, as if it was dragged there,
-// unless that could be its second play in a shuffled lap.
+// unless it has played in this shuffled lap.
 pub fn Source.find_or_add_row(edit self, position: Size) -> Size? {
   proved require position < @entries.size, not @is_on(position)
 
@@ -157,7 +160,9 @@ pub fn Source.find_or_add_row(edit self, position: Size) -> Size? {
     if waiting == position { return row }
   }
 
-  if @order.is_shuffled() { return none }
+  id = @entries[position].id
+  if @order.is_shuffled() and not @missed.has(id) { return none }
+  @missed.retain(other => other != id)
   @order.rearrange()
   @drop_at(0, position)
   0
@@ -167,6 +172,7 @@ pub fn Source.find_or_add_row(edit self, position: Size) -> Size? {
 pub fn Source.remove_row(edit self, row: Size) -> ignorable Item {
   require row < @waiting.size
 
+  @miss_rows(row, row + 1)
   position = @take_row(row)
   @entries[position].item
 }
@@ -174,6 +180,12 @@ pub fn Source.remove_row(edit self, row: Size) -> ignorable Item {
 fn Source.take_row(edit self, row: Size) -> Size {
   @order.rearrange()
   @waiting.remove(row)
+}
+
+// Notes that these rows are about to leave the lap without playing.
+fn Source.miss_rows(edit self, from: Size, to: Size) {
+  if not @order.is_shuffled() { return }
+  for row in from..to { @missed.push(@entries[@waiting[row]].id) }
 }
 
 // Ends the drag of an entry that has no row.
@@ -194,6 +206,7 @@ fn Source.play_waiting(edit self, row: Size) -> Entry<Item> {
     @position_at(later) == (old self).position_at(later + row + 1)
   }
 
+  @miss_rows(0, row)
   position = @waiting[row]
   for passed in 0..row + 1 {
     invariant identical(@waiting.items(), (old @waiting.items())[passed..])
@@ -215,6 +228,7 @@ fn Source.begin_later_lap(edit self, skipped: Int) {
   }
 
   @waiting = Deque.of(@later_lap(skipped))
+  @missed = []
   @place = :before(0)
   @order = @order.next(skipped)
   prove every row: Int {
@@ -254,6 +268,7 @@ fn Source.begin_lap(edit self, place: Place, order: Order) {
   proved require @steps_since_restart == 0 or order.is_shuffled() == @order.is_shuffled()
 
   @waiting = still_to_play(order.lap(@ids()), place, order, @entries.size)
+  @missed = []
   @place = place
   @order = order
 }

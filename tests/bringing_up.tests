@@ -128,3 +128,29 @@ test "an entry that has played in this shuffled lap is queued by hand instead" (
   queue.bring_up(played.id)
   expect queue.save() == by_hand.save()
 }
+
+test "an entry that a shuffled lap missed gets its own row back, but plays only once" (seed: u64) {
+  var queue = playing("abcdef")
+  queue.set_repeat(:all)
+  queue.shuffle(seed)
+
+  // Row 6 is in the next lap.
+  (row, is_skipped) = each((1, false), (1, true), (6, true))
+  missed = queue.upcoming(9)[row]
+  if is_skipped { queue.skip_to(row + 1) } else { queue.remove(row) }
+  queue.trim_history(each(0, 9))
+  has_detour = each(false, true)
+  if has_detour { queue.play_source(missed.id) }
+  queue = Letters.restore(queue.save())
+  if has_detour { queue.previous() }
+
+  rows = queue.upcoming(queue.remaining())
+  queue.bring_up(missed.id)
+  queue = Letters.restore(queue.save())
+  expect queue.upcoming(queue.remaining()) == [missed] + rows
+
+  press_next(edit queue, 2)
+  queue = Letters.restore(queue.save())
+  queue.bring_up(missed.id)
+  expect queue.upcoming(1)[0].origin == :queued
+}

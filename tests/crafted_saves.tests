@@ -6,7 +6,7 @@ import ../src/envelope
 import ./letters { Letters, playing, press_next }
 import ./sessions { are_distinct, lap_ids, source_ids }
 
-// Format 1, with none of its rules.
+// Format 2, with none of its rules.
 data Save is Bytes { entries: Ids, items: List<u8>, source: Source, next_id: Int, repeat: Repeat }
 
 data Ids { source: List<Int>, played: List<Play>, queued: List<Int> }
@@ -18,6 +18,7 @@ data Source {
   order: Order,
   steps: List<Step>,
   steps_since_restart: Int,
+  missed: List<Int> = [],
 }
 
 data Step {
@@ -29,13 +30,13 @@ data Step {
   is_choice: Bool,
 }
 
-data Lap { order: Order, newest: Int }
+data Lap { order: Order, newest: Int, missed: List<Int> = [] }
 type Place = on(Int) | before(Int)
 type Order = listed | rearranged(dragged: Set<Int>) | shuffled(seed: u64)
 
 fn crafted(queue: Letters, tamper: fn(edit Save)) -> List<u8> {
   genuine = queue.save()
-  var save = bytes.try_decode<Save>(envelope.unwrap(genuine)) else panic("a save is in format 1")
+  var save = bytes.try_decode<Save>(envelope.unwrap(genuine)) else panic("a save is in format 2")
   tamper(edit save)
   envelope.wrap(bytes.encode(save))
 }
@@ -145,6 +146,19 @@ test "no entry gets a second turn in a shuffled lap, or in one that Previous reo
 
   expect is_refused(shuffled(8), (edit save) => {
     save.source.steps[5].ended = Lap { order: :shuffled(1), newest: 4 }
+  })
+}
+
+test "an entry that a shuffled lap missed is in the source, and hasn't played or got a row" {
+  expect is_refused(shuffled(3), (edit save) => { save.source.missed = [each(-1..7)] })
+  expect is_refused(listed(), (edit save) => { save.source.missed = [4] })
+  expect is_refused(chosen(1), (edit save) => {
+    save.source.steps[0].ended = Lap { order: :listed, newest: 5, missed: [4] }
+  })
+
+  expect is_refused(shuffled(8), (edit save) => {
+    missed = save.entries.played[each(0..6)].id
+    save.source.steps[5].ended = Lap { order: :shuffled(1), newest: 5, missed: [missed] }
   })
 }
 

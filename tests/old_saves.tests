@@ -8,6 +8,7 @@ import playqueue { Entry, PlayQueue }
 const shuffled_texts: [u8] = embed "saves/1-shuffled-texts.save"
 const dragged_records: [u8] = embed "saves/1-dragged-records.save"
 const chosen_numbers: [u8] = embed "saves/1-chosen-numbers.save"
+const missed_texts: [u8] = embed "saves/2-missed-texts.save"
 
 data Song is Bytes { title: Text, length: Duration }
 
@@ -27,6 +28,15 @@ test "format 1: texts on repeat, after a shuffle, a skip, a lap's end, a choice 
     [é:4] P*6 Q*7 f:5 c:2 X:8 a:0 c:2 f:5 a:3
     [a:0] P*6 Q*7 a:3 é:4 f:5 c:2 X:8 a:0 c:2
     """
+}
+
+test "format 1: a row that a shuffled lap skipped is taken to have played" {
+  var queue = PlayQueue<Text>.restore(shuffled_texts)
+  while queue.history().size > 1 { queue.previous() }
+  for _ in 0..2 { queue.remove(0) }
+
+  // The first a has played, and the second was skipped.
+  expect brought_up(queue) == "a*8 c:2 a*8 f:5"
 }
 
 test "format 1: records, with a dragged lap on each side of a choice" {
@@ -63,6 +73,30 @@ test "format 1: numbers, after eleven choices and with a limited history" {
     [-5:0] 0:1 70000:2 300:3 9:4
     [70000:2] 300:3 9:4
     """
+}
+
+test "format 2: texts, with rows that a shuffled lap missed on each side of a choice" {
+  var queue = PlayQueue<Text>.restore(missed_texts)
+  for (rows, tops) in [
+    ("d:3 e:4", "a*6 b:1 c:2 d:3 e:4"),
+    ("b:1 c:2 f:5 d:3 e:4", "b:1 c:2 d:3 e:4 f:5"),
+    ("c:2 e:4", "a*6 b:1 c:2 d:3 e:4"),
+  ] {
+    expect listed(queue.upcoming(9), text => text) == rows and brought_up(queue) == tops
+    queue.previous()
+  }
+}
+
+// Lists the top row that bringing up each entry would give, if it's not refused.
+fn brought_up(queue: PlayQueue<Text>) -> Text {
+  var tops = List<Entry<Text>>()
+  for position in 0..queue.source_entries().size {
+    var trial = copy queue
+    trial.bring_up(position) catch :latest_to_play(_) { continue }
+    tops.extend(trial.upcoming(1))
+  }
+
+  listed(tops, text => text)
 }
 
 // Lists the source, the history and the upcoming rows. It then appends an item, and lists what's
