@@ -21,8 +21,11 @@ pub fn Order.has_drags_only_below(self, limit: Id) -> Bool {
   dragged.all(id => id < limit)
 }
 
+// This sorts them too. An entry can be brought up after its drag is forgotten, and a save's bytes
+// mustn't depend on whether it was.
 pub fn Order.keep_drags_of(edit self, ids: Set<Id>) {
-  if edit self is :rearranged(dragged) { dragged.retain(id => ids.has(id)) }
+  :rearranged(dragged) = self else return
+  self = :rearranged(Box.of(Set.of(dragged.keys().filter(id => ids.has(id)).sorted())))
 }
 
 // Mixes a caller's random number, so that numbers that are close together don't share their laps.

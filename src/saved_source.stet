@@ -49,7 +49,7 @@ fn Step.saved(self) -> SavedStep {
   SavedStep { on, following, was_at_start, taken, ended, is_choice }
 }
 
-// A drag only matters while its entry can still wait in that lap.
+// A drag only matters while its entry can still wait in that lap. Bringing one up is a new drag.
 fn SavedSource.forget_spent_drags(edit self, ids: [Id]) {
   claim @place == old @place and @waiting == old @waiting and @order.plays_like(old @order)
 

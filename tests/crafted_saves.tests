@@ -229,6 +229,12 @@ fn check_rules(queue: Letters) {
     expect not lap_ids(queue).has(latest.id)
   }
 
+  for position in 0..queue.source_entries().size {
+    var brought = copy queue
+    brought.bring_up(position) catch :latest_to_play(_) { continue }
+    sessions.check_same(Letters.restore(brought.save()), brought)
+  }
+
   var trial = copy queue
   trial.add_to_queue('N')
   entries = played + trial.upcoming(trial.remaining()) + queue.source_entries()

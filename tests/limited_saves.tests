@@ -74,6 +74,16 @@ test "a limited save keeps the drag of an entry that Previous can bring back" {
   expect picture(queue) == "[b]fcdeX"
 }
 
+test "bringing up an entry whose drag a save forgot gives the same bytes" {
+  var live = playing("abcdef")
+  for row in [4, 3] { live.drag(row, 0) }
+  live.remove(1)
+  var queue = Letters.restore(live.save())
+  live.bring_up(5)
+  queue.bring_up(5)
+  expect queue.save() == live.save()
+}
+
 test "a save keeps the drag of a removed row, if going back to before its lap can return it" {
   var queue = playing("abcdef")
   queue.play_source(1)

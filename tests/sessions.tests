@@ -12,6 +12,7 @@ type Action =
   | play_next
   | add_to_queue
   | drag
+  | bring_up
   | remove
   | set_repeat
   | shuffle
@@ -31,13 +32,15 @@ type Listener {
   has_rearranged: Bool = false,
   // The ids that have had their turn in this shuffled lap.
   had_turn: Set<Int> = Set(),
+  // Those of them that really played.
+  heard: Set<Int> = Set(),
   undos: List<Undo> = [],
 }
 
 type Undo =
   | give_back(List<Int>)
-  | reopen(Set<Int>)
-  | unchoose(had_turn: Set<Int>, has_rearranged: Bool)
+  | reopen(had_turn: Set<Int>, heard: Set<Int>)
+  | unchoose(had_turn: Set<Int>, heard: Set<Int>, has_rearranged: Bool)
 
 test "every rule holds throughout a session" (seed: u64) {
   var rng = random.new(seed), listener = Listener {}
@@ -155,6 +158,9 @@ fn Listener.act(edit self, edit queue: Letters, action: Action, edit rng: random
       queue.add_to_queue(letter)
     }
     :drag => if row < queue.remaining() { @drag(edit queue, row, rng.below(queue.remaining())) }
+    :bring_up => if not queue.source_entries().is_empty() {
+      @bring_up(edit queue, rng.below(queue.source_entries().size))
+    }
     :remove => if row < queue.remaining() {
       if row < @queued.size { @queued.remove(row) } else { @give_up(rows[row]) }
       queue.remove(row)
@@ -199,12 +205,18 @@ fn Listener.hear(edit self, queue: Letters, rows: [Entry<Char>]) {
   } else if @is_shuffled {
     turns = rows[@queued.size..].map(entry => entry.id)
     left = source_ids(queue).count(id => not @had_turn.has(id))
-    @undos.push(if turns.size > left { :reopen(@had_turn) } else { :give_back(turns) })
+    @undos.push(if turns.size > left { :reopen(@had_turn, @heard) } else { :give_back(turns) })
     for id in turns {
-      if source_ids(queue).all(other => @had_turn.has(other)) { @had_turn = Set() }
-      expect not @had_turn.has(id)
+      if source_ids(queue).all(other => @had_turn.has(other)) {
+        @had_turn = Set()
+        @heard = Set()
+      }
+
+      expect not @had_turn.has(id) and not @heard.has(id)
       @had_turn.add(id)
     }
+
+    @heard.add(turns[turns.size - 1])
   } else {
     @undos.push(:give_back([]))
   }
@@ -212,25 +224,34 @@ fn Listener.hear(edit self, queue: Letters, rows: [Entry<Char>]) {
 
 fn Listener.choose(edit self, entry: Entry<Char>) {
   @played.push(entry)
-  @undos.push(:unchoose(@had_turn, @has_rearranged))
-  while @undos.count(undo => undo is :unchoose(_, _)) > 10 { @undos.remove(0) }
+  @undos.push(:unchoose(@had_turn, @heard, @has_rearranged))
+  while @undos.count(undo => undo is :unchoose(_, _, _)) > 10 { @undos.remove(0) }
   @had_turn = Set.of([entry.id])
+  @heard = @had_turn
   @has_rearranged = false
 }
 
 fn Listener.go_back(edit self) {
   left = @played.remove(@played.size - 1)
   if left.origin is :queued { return @queued.insert(0, left.item) }
+  @heard.swap_remove(left.id)
   match @undos.pop() {
     some(:give_back(turns)) => @had_turn.retain(id => not turns.has(id))
-    some(:reopen(had_turn)) => @had_turn = had_turn
-    some(:unchoose(had_turn, has_rearranged)) => {
+    some(:reopen(had_turn, heard)) => {
       @had_turn = had_turn
+      @heard = heard
+    }
+    some(:unchoose(had_turn, heard, has_rearranged)) => {
+      @had_turn = had_turn
+      @heard = heard
       @has_rearranged = has_rearranged
     }
     none => {
       @had_turn.retain(id => id != left.id)
-      if @latest_source_id() is some(id) { @had_turn.add(id) }
+      if @latest_source_id() is some(id) {
+        @had_turn.add(id)
+        @heard.add(id)
+      }
     }
   }
 }
@@ -257,6 +278,33 @@ fn Listener.drag(edit self, edit queue: Letters, from: Int, to: Int) {
   expect items(queue.upcoming(queue.remaining())) == items(rows)
 }
 
+fn Listener.bring_up(edit self, edit queue: Letters, position: Int) {
+  entry = queue.source_entries()[position]
+  if @latest_source_id() == entry.id {
+    expect queue.bring_up(position) fails :latest_to_play(position)
+    return
+  }
+
+  rows = queue.upcoming(queue.remaining())
+  var dragged = copy queue
+  queue.bring_up(position)
+  if rows.find(entry) is some(row) {
+    @drag(edit dragged, row, 0)
+    expect queue.save() == dragged.save()
+    return
+  }
+
+  top = queue.upcoming(1)[0]
+  expect queue.upcoming(queue.remaining()) == [top] + rows
+  @has_rearranged = true
+  if @queued.is_empty() and not (@is_shuffled and @heard.has(entry.id)) {
+    expect top == entry
+    @had_turn.swap_remove(entry.id)
+  } else {
+    @queued.insert(0, entry.item)
+  }
+}
+
 fn Listener.give_up(edit self, entry: Entry<Char>) {
   @had_turn.add(entry.id)
   @has_rearranged = true
@@ -265,6 +313,7 @@ fn Listener.give_up(edit self, entry: Entry<Char>) {
 fn Listener.begin_lap(edit self) {
   @had_turn = Set()
   if @latest_source_id() is some(id) { @had_turn.add(id) }
+  @heard = @had_turn
   @undos.clear()
   @has_rearranged = false
 }
