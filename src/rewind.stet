@@ -63,7 +63,8 @@ pub fn Source.rewind(edit self) {
   proof locating_keeps_ids(step.taken, position_of, @id_list())
   prove every position, each in @entries { step.taken.has(each.id) == returned.has(position) }
   if @steps_since_restart == 0 {
-    return @begin_lap_earlier(@place_to_carry_on(place, returned))
+    @begin_lap_earlier(@place_to_carry_on(place, returned))
+    return @recheck_missed(position_of)
   }
 
   @steps_since_restart -= 1
@@ -73,6 +74,8 @@ pub fn Source.rewind(edit self) {
     some(lap) => @reopen(lap, returned, place)
     none => @put_back(returned, place)
   }
+
+  @recheck_missed(position_of)
 
   // A listed lap is only what follows its place. With no entry to be on, that has to come before
   // all that's left to play, wherever edits have put it.
@@ -147,7 +150,6 @@ fn Source.put_back(edit self, returned: [Size], place: Place?) {
   is_returned = Set.of(returned)
   rows = returned + @waiting.into_list().filter(position => not is_returned.has(position))
   @waiting = still_to_play(rows, @place, @order, @entries.size)
-  @missed = @still_missed(@missed)
 
   spec before = (old self).waiting.items()
   spec returned_ids = ids_at(returned, @id_list())
@@ -184,20 +186,20 @@ fn Source.reopen(edit self, lap: EndedLap, returned: [Size], place: Place?) {
   reached = if @order is :shuffled(_) { 0 } else { @place.first_ahead(returned) }
   rows = returned + added.filter(position => position >= reached)
   @waiting = still_to_play(rows, @place, @order, @entries.size)
-  @missed = @still_missed(lap.missed)
+  @missed = lap.missed
 
   proof filter_all(rows, position => @place != :on(position))
 
   prove every position in @waiting.items() { @waiting_ids().has(@id_list()[position]) }
 }
 
-// Returns those of these entries that are in the list, and are neither waiting nor playing.
-fn Source.still_missed(self, missed: [Id]) -> List<Id> {
-  if missed.is_empty() { return [] }
-  var left_out = Set.of(missed)
-  for position in @waiting { left_out.swap_remove(@entries[position].id) }
-  if @place is :on(position) { left_out.swap_remove(@entries[position].id) }
-  @ids().filter(id => left_out.has(id))
+// Keeps the missed entries that are still in the list, and are neither waiting nor playing.
+fn Source.recheck_missed(edit self, position_of: Map<Id, Size>) {
+  if @missed.is_empty() { return }
+  var has_turn = List.filled(@entries.size, false)
+  for position in @waiting { has_turn[position] = true }
+  if @place is :on(position) { has_turn[position] = true }
+  @missed.retain(id => position_of.get(id) is some(position) and not has_turn[position])
 }
 
 pub fn Source.keep_last_steps(edit self, count: Size) {

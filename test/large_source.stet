@@ -15,6 +15,11 @@ fn main() -> u8 {
     return 1
   }
 
+  if not brings_up_entries() {
+    Log.line("the entries that were brought up weren't on top of the rest of the lap")
+    return 1
+  }
+
   if not reopens_after_choices() {
     Log.line("the lap from before ten choices didn't come back from a save")
     return 1
@@ -61,6 +66,22 @@ fn restores_dragged_lap() -> Bool {
   queue.insert_source(size / 2, added)
   expected = [size - 1] + numbers(1, size / 2) + added + numbers(size / 2, size - 1)
   queue.upcoming(2 * size).map(entry => entry.item) == expected
+}
+
+// Brings up the last row of a shuffled lap, an entry that it skipped and one that it played.
+fn brings_up_entries() -> Bool {
+  var queue = PlayQueue<Int>.new(numbers(0, size))
+  queue.shuffle(1)
+  lap = queue.upcoming(size).map(entry => entry.item)
+  queue.next()
+  queue.skip_to(size / 2)
+
+  var reopened = PlayQueue<Int>.restore(queue.save(max_history: 0))
+  wanted: List<Int> = [lap[0], lap[size / 2], lap[size - 1]]
+  for position in reverse wanted { reopened.bring_up(position) }
+  rows = reopened.upcoming(size)
+  rows.map(entry => entry.item) == wanted + lap[size / 2 + 2..size - 1]
+    and rows.count(entry => entry.origin is :queued) == 1
 }
 
 fn reopens_after_choices() -> Bool {
