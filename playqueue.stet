@@ -280,6 +280,17 @@ pub fn PlayQueue.drag(edit self, from: Int, to: Int) fails Refusal {
 // has no row, it gets one. But a shuffled lap plays an entry only once, so if it has played there,
 // its item is queued by hand instead. This takes time in proportion to the source's size.
 pub fn PlayQueue.bring_up(edit self, position: Int) fails Refusal {
+  spec wanted = (old @source.entries).get(position)
+
+  claim succeeds == (wanted is some(each) and old @source.playing_id() != each.id)
+  claim if succeeds { @has_brought_up(old self, position) } else { identical(self, old self) }
+  claim if identical((old @rows()).get(0), wanted) { identical(self, old self) }
+
+  // A shuffled lap gets back only an entry that it missed.
+  claim if @is_shuffled() {
+    every waiting in @source.waiting.items() { (old @source).is_waiting_or_missed(waiting) }
+  }
+
   @check_position(position)
   if @source.is_on(position) { fail :latest_to_play(position) }
   match @source.find_or_add_row(position) {
@@ -513,6 +524,25 @@ spec fn PlayQueue.has_played_row(self, before: PlayQueue<Item>, row: Int) -> Boo
     } else {
       @source.has_played_row(before.source, row - queued.size)
         and @source.playing_id() == @current()?.id
+    }
+}
+
+// Whether the item at this position is on top of all the other rows of `before`. It's the source's
+// own entry, unless an item was hand-queued or a shuffled lap had played it.
+spec fn PlayQueue.has_brought_up(self, before: PlayQueue<Item>, position: Int) -> Bool {
+  wanted = before.source_entries().get(position) else return false
+  top = @rows().get(0) else return false
+  waiting = before.source.waiting.items()
+  may_wait = not before.is_shuffled() or before.source.is_waiting_or_missed(position)
+  identical(top.item, wanted.item)
+    and (if may_wait and before.queued.is_empty() {
+      identical(top, wanted)
+    } else {
+      top.origin is :queued
+    })
+    and match waiting.find_where(each => each == position) {
+      some(row) => identical(@rows().without(0), before.rows().without(before.queued.size + row))
+      none => identical(@rows().without(0), before.rows())
     }
 }
 

@@ -57,6 +57,16 @@ pub fn previous_undoes_choice(edit queue: PlayQueue<Text>, position: Int) fails 
   proof playqueue.undoing_choice_restores_rows(old queue, position, chosen, queue)
 }
 
+// The song that's brought up is the next one that Next plays.
+pub fn brought_up_plays_next(edit queue: PlayQueue<Text>, position: Int) fails playqueue.Refusal {
+  claim if succeeds {
+    queue.current() is some(heard) and heard.item == (old queue).source_entries()[position].item
+  }
+
+  queue.bring_up(position)
+  queue.next()
+}
+
 pub type Action =
   | insert(position: Int, items: List<Text>)
   | remove(position: Int)

@@ -328,6 +328,11 @@ pub spec fn Source.is_on_or_has_lost(self, entry: Id?) -> Bool {
   @playing_id() == if entry is some(id) and @id_list().has(id) { entry } else { none }
 }
 
+pub spec fn Source.is_waiting_or_missed(self, position: Int) -> Bool {
+  id = @id_list().get(position) else return false
+  @missed.has(id) or any waiting in @waiting.items() { waiting == position }
+}
+
 // Whether a lap has just begun from where playback is, and none of it has been played or changed.
 pub spec fn Source.has_begun_lap(self) -> Bool {
   @order is :listed or @order.is_shuffled() and @has_whole_lap_ahead()
