@@ -33,6 +33,7 @@ A *position* is an index into the source, a *row* is an index into the upcoming 
 | `skip_to(row)`, `play_source(position)` | Play something that the listener picked. |
 | `play_next(item)`, `add_to_queue(item)` | Queue an item before or after the other hand-queued ones. |
 | `drag(from, to)`, `remove(row)` | Change the upcoming list, and not the source. |
+| `bring_up(position)` | Makes a source entry what Next plays, without interrupting this one. See below. |
 | `shuffle(random_number)`, `unshuffle()`, `is_shuffled()` | One random number decides this lap and the later ones. |
 | `set_repeat(mode)`, `repeat` | The modes are `:off`, `:all` and `:one`. |
 | `source_entries()` | Returns the source in its own order. |
@@ -44,7 +45,9 @@ A *position* is an index into the source, a *row* is an index into the upcoming 
 
 Previous from an entry that `play_source` chose brings back the lap that the choice ended, unless shuffle has changed or the list was switched since. Only the latest ten choices keep their lap, at 8 bytes for each entry that was waiting. Going back from an older one stays in the lap that it began.
 
-A bad row or position fails with a `Refusal`. Source edits, shuffling, choosing and Previous take time in proportion to the source: measured, about a millisecond for 10,000 entries, and a tenth or two of a second for a million. `update_source` of a wholly reordered million takes about a second, or two if it's nearly all repeats.
+`bring_up` drags an entry's row in this lap to the top, so ahead of a hand-queued item it becomes hand-queued too, with a new id. An entry that has no row, because it's behind playback or was skipped or removed, gets one. But a shuffled lap plays each entry only once, so if the entry has already played there, its item is queued by hand instead. The latest source entry to play is refused, with `:latest_to_play(position)`.
+
+A bad row or position fails with a `Refusal`. Source edits, shuffling, choosing and Previous take time in proportion to the source: measured, about a millisecond for 10,000 entries, and a tenth or two of a second for a million. `update_source` of a wholly reordered million takes about a second, or two if it's nearly all repeats. `bring_up` searches the lap, which takes about a millisecond for a million.
 
 ## Saving
 A restored queue goes on exactly as the saved one would have, with the same ids, later laps and way back. You store the bytes:
@@ -74,7 +77,7 @@ fn main() {
 
 Items can be texts, whole numbers, or your own records that say `is Bytes` and don't contain themselves, as in `data Song is Bytes { title: Text, length: Duration }`. Only these two calls ask for that. `stet doc SCHEMAS` says how such a record can change and still open.
 
-`max_history` saves the queue as `trim_history` would have left it, and doesn't trim the live one. A queue that hasn't changed gives the same bytes, even after a restore, so you can skip the write. A save opens in every later version, and tests/saves/ has samples that check this.
+`max_history` saves the queue as `trim_history` would have left it, and doesn't trim the live one. A queue that hasn't changed gives the same bytes, even after a restore, so you can skip the write. A save opens in every later version, and tests/saves/ has samples that check this. This version writes format 2, which adds the entries that a shuffled lap has skipped or removed, at about 4 bytes each.
 
 `restore` takes any bytes, and fails with a `BadSave`:
 
@@ -102,17 +105,20 @@ These hold for calls that return, and are checked with items that are Ints or Te
 - It's exactly what repeated presses of Next play, through any number of laps, shuffled or not.
 - Hand-queued items head it, and one leaves it only when it's played or removed.
 - A drag puts its row where it was dropped, and a removal takes out just its row. The other rows of the lap keep their order, hand-queued or not.
+- The song that's brought up is the one that Next plays, and all the other rows of the lap stay, in order. If its row was already on top, nothing changes.
 - A skip plays the row that was listed, and adds only what was current to the history. If it's a source row, the lap carries on with the rows that were listed after it.
 - Unshuffled, and with no source row dragged or removed, the lap is all of the source after playback's place, in order.
 
 **A shuffled lap plays each entry once**
 - Turning shuffle on, or choosing an entry under shuffle, lists every source entry once, counting duplicates separately, apart from the one that playback is on. Each later lap is dealt with every entry once.
 - Under shuffle, inserting, removing, moving or `update_source` drops no waiting entry that's still in the source, gives none a second turn, and keeps their order. Every new entry joins the lap. An unshuffled lap with a dragged or removed row also keeps its waiting entries, in order.
+- Bringing an entry up adds it to a shuffled lap only if that lap has it down as skipped or removed. Keeping that record is only tested.
 - However Next, skips, those edits and Previous are mixed, going back over those plays leaves a shuffled lap with the entries that it would have had after just the edits, even across the end of a lap. Those that it already had keep their order.
 - Under shuffle, going back to before a shuffle, or a choice whose lap isn't restored, puts the source entry that was left at the front of the lap, and takes out only the one that playback returns to.
 
 **The history, the source and the modes**
 - Shuffle, repeat and source edits never change the history, the current item, or the hand-queued items and their order. Playback stays on its source entry unless that's removed.
+- Bringing a song up never changes the history or the current item.
 - Previous makes the history's last entry current. Straight after Next, a skip to a source row or a choice, it restores the whole upcoming list, unless that was the first play.
 - After a choice, any edits, and any presses of Next or skips that are then undone, Previous brings back the shuffled or dragged lap that the choice ended. Its waiting entries keep their order, apart from those that have left the source, and none gets a second turn.
 - No more than ten choices keep a lap. A choice gives up an older one's only if there were already ten, and then it's the oldest.
@@ -121,7 +127,7 @@ These hold for calls that return, and are checked with items that are Ints or Te
 - `trim_history` keeps the current entry, the newest of the history and the upcoming list.
 - Each edit leaves the source with the items that were asked for, and nothing else changes it. Inserting, removing and moving keep the other entries' ids, and no two source entries share one.
 - Only the calls for them change the repeat mode, or turn shuffle on or off.
-- A refused call changes nothing. A call is refused only for a row or a position that isn't there, a change to a later lap, or a hand-queued item dragged behind the source.
+- A refused call changes nothing. A call is refused only for a row or a position that isn't there, a change to a later lap, a hand-queued item dragged behind the source, or bringing up the source entry that playback is on.
 
 **Saving**
 - A queue that's restored from a save has the same current entry, source, modes and next id, the same upcoming list through any number of laps, and as much of the newest history as was asked for. Saving only reads the queue, which the compiler enforces.
@@ -138,6 +144,8 @@ By examples, by random sessions that mix every call, and by laps of a million en
 - That an `update_source` that only adds items reorders no row of a lap that follows the source. For other laps, and for `insert_source`, that follows from what's proved.
 - Whether a new entry joins an unshuffled lap with a dragged or removed row, and that it then goes beside its nearest waiting neighbor that wasn't dragged.
 - Where an unshuffled lap carries on once the entry that playback is on has been removed, or once Previous has gone back to a removed one, beyond what's said above.
+- That a shuffled lap knows which entries it skipped or removed and which it played, through edits, Previous, trimming and saves, so that `bring_up` never has it play one twice.
+- That an entry that's brought up counts as dragged in later edits, and that the one that's refused is the latest source entry to play.
 - Going back over several choices in a row, on through a restored lap, or from a choice whose own lap had a drag or a removal.
 - That an edit, or a skip of more than one row, leaves the later laps in their order, and that drags and removals last for one lap.
 - Shuffles and the rows of new entries are even, and a shuffled lap doesn't open with the entry that closed the one before.
