@@ -150,6 +150,16 @@ test "a save of another kind of item is refused for its items" {
   expect PlayQueue<Text>.restore(PlayQueue<Int>.new([each(97, -1, 1000)]).save()) fails :wrong_items
 }
 
+data RatedSong is Bytes { title: Text, length: Duration, stars: Int = 0 }
+
+test "a save opens as any kind of item that can read its items" {
+  expect PlayQueue<Int>.restore(playing("a").save()).current()?.item == 97
+
+  save = PlayQueue<Song>.new([Song { title: "Dawn", length: 3m }]).save()
+  expect PlayQueue<RatedSong>.restore(save).source_entries()[0].item
+    == RatedSong { title: "Dawn", length: 3m }
+}
+
 test "a save with no items opens as any kind" {
   expect PlayQueue<Text>.restore(PlayQueue<Int>.new([]).save()).remaining() == 0
 }
