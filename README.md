@@ -47,7 +47,7 @@ Previous from an entry that `play_source` chose brings back the lap that the cho
 
 `bring_up` drags an entry's row in this lap to the top, so ahead of a hand-queued item it becomes hand-queued too, with a new id. An entry that has no row, because it's behind playback or was skipped or removed, gets one. But a shuffled lap plays each entry only once, so if the entry has already played there, its item is queued by hand instead. The latest source entry to play is refused, with `:latest_to_play(position)`.
 
-A bad row or position fails with a `Refusal`. Source edits, shuffling, choosing and Previous take time in proportion to the source: measured, about a millisecond for 10,000 entries, and a tenth or two of a second for a million. `update_source` of a wholly reordered million takes about a second, or two if it's nearly all repeats. `bring_up` searches the lap, which takes about a millisecond for a million.
+A bad row or position fails with a `Refusal`. Source edits, shuffling, choosing and Previous take time in proportion to the source: measured, about a millisecond for 10,000 entries, and a tenth or two of a second for a million. `update_source` of a wholly reordered million takes about a second, or two if it's nearly all repeats. `bring_up` searches the lap, which takes about two milliseconds for a million.
 
 ## Saving
 A restored queue goes on exactly as the saved one would have, with the same ids, later laps and way back. You store the bytes:
@@ -77,7 +77,7 @@ fn main() {
 
 Items can be texts, whole numbers, or your own records that say `is Bytes` and don't contain themselves, as in `data Song is Bytes { title: Text, length: Duration }`. Only these two calls ask for that. `stet doc SCHEMAS` says how such a record can change and still open.
 
-`max_history` saves the queue as `trim_history` would have left it, and doesn't trim the live one. A queue that hasn't changed gives the same bytes, even after a restore, so you can skip the write. A save opens in every later version, and tests/saves/ has samples that check this. This version writes format 2, which adds the entries that a shuffled lap has skipped or removed, at about 4 bytes each.
+`max_history` saves the queue as `trim_history` would have left it, and doesn't trim the live one. A queue that hasn't changed gives the same bytes, even after a restore from this version's format, so you can skip the write. A save opens in every later version, and tests/saves/ has samples that check this. This version writes format 2, which adds the entries that a shuffled lap has skipped or removed, at about 4 bytes each.
 
 `restore` takes any bytes, and fails with a `BadSave`:
 
