@@ -101,18 +101,20 @@ Both calls take time in proportion to the save. These were measured on a shuffle
 ## What's proved
 These hold for calls that return, and are checked with items that are Ints or Texts. The claims on single calls are in playqueue.stet and src/saving.stet, and those on several are in proved.stet.
 
+Playback is *on* the latest source entry to play, even if a hand-queued item has played since. A *choice* is a call of `play_source`. Wherever a rule says that `update_source` keeps an entry, that's proved for the old items that it recognized. Recognizing them is only tested.
+
 **The upcoming list**
 - It's exactly what repeated presses of Next play, through any number of laps, shuffled or not.
 - Hand-queued items head it, and one leaves it only when it's played or removed.
 - A drag puts its row where it was dropped, and a removal takes out just its row. The other rows of the lap keep their order, hand-queued or not.
-- The song that's brought up is the one that Next plays, and all the other rows of the lap stay, in order. If its row was already on top, nothing changes.
+- Straight after a song is brought up, it's the one that Next plays, and all the other rows of the lap stay, in order. If its row in this lap was already on top, nothing changes. A later call can displace it, such as a shuffle, or an insert under shuffle.
 - A skip plays the row that was listed, and adds only what was current to the history. If it's a source row, the lap carries on with the rows that were listed after it.
-- Unshuffled, and with no source row dragged or removed, the lap is all of the source after playback's place, in order.
+- Unshuffled, and with no source row dragged, brought up or removed, the lap is all of the source after playback's place, in order.
 
 **A shuffled lap plays each entry once**
 - Turning shuffle on, or choosing an entry under shuffle, lists every source entry once, counting duplicates separately, apart from the one that playback is on. Each later lap is dealt with every entry once.
 - Under shuffle, inserting, removing, moving or `update_source` drops no waiting entry that's still in the source, gives none a second turn, and keeps their order. Every new entry joins the lap. An unshuffled lap with a dragged or removed row also keeps its waiting entries, in order.
-- Bringing an entry up adds it to a shuffled lap only if that lap has it down as skipped or removed. Keeping that record is only tested.
+- Bringing up an entry that has no row in a shuffled lap gives it one only if the lap recorded that its row was skipped, removed or turned into a hand-queued item. Otherwise its song is queued by hand, and so is heard again. Keeping that record is only tested.
 - However Next, skips, those edits and Previous are mixed, going back over those plays leaves a shuffled lap with the entries that it would have had after just the edits, even across the end of a lap. Those that it already had keep their order.
 - Under shuffle, going back to before a shuffle, or a choice whose lap isn't restored, puts the source entry that was left at the front of the lap, and takes out only the one that playback returns to.
 
@@ -120,27 +122,34 @@ These hold for calls that return, and are checked with items that are Ints or Te
 - Shuffle, repeat and source edits never change the history, the current item, or the hand-queued items and their order. Playback stays on its source entry unless that's removed.
 - Bringing a song up never changes the history or the current item.
 - Previous makes the history's last entry current. Straight after Next, a skip to a source row or a choice, it restores the whole upcoming list, unless that was the first play.
-- After a choice, any edits, and any presses of Next or skips that are then undone, Previous brings back the shuffled or dragged lap that the choice ended. Its waiting entries keep their order, apart from those that have left the source, and none gets a second turn.
+- Previous from a choice brings back the shuffled or dragged lap that the choice ended. In between, the list may be edited (but not switched), and presses of Next or skips may be made and undone. The lap's waiting entries keep their order, apart from those that have left the source, and none gets a second turn.
 - No more than ten choices keep a lap. A choice gives up an older one's only if there were already ten, and then it's the oldest.
-- Previous brings back the source entries that Next or a skip took, or that were waiting at a choice, if they're still in the source, and within a lap it drops none that's waiting. The exception is an entry that an unshuffled list now has behind the one that playback is on.
-- That doesn't hold if a change of shuffle, a switch of lists or a choice that no longer keeps its lap has begun one since. Then if Previous goes to an earlier place in an unshuffled list, the lap has every entry from there to the place that it left. If it goes from a source entry to a removed one, playback carries on no later than the entry that followed the removed one, any that the undone Next or skip took, the one that Previous leaves, or any that's waiting.
+- Previous brings back the source entries that Next or a skip took, or that were waiting at a choice, if they're still in the source. Within a lap it drops none that's waiting. There are two exceptions: the entry that playback returns to loses its row if it had been brought up, and an unshuffled lap that follows the source leaves out what's now behind that entry.
+- Less is proved about going back to before a change of shuffle, a switch of lists or a choice that no longer keeps its lap. Unshuffled:
+  - If Previous goes to an earlier place in the list, the lap has every entry from there to the place that it left.
+  - If it goes from a source entry to a removed one, playback carries on at or before all of these: the entry that followed the removed one, those that the undone Next or skip took, the one that Previous leaves, and those that are waiting.
 - `trim_history` keeps the current entry, the newest of the history and the upcoming list.
 - Each edit leaves the source with the items that were asked for, and nothing else changes it. Inserting, removing and moving keep the other entries' ids, and no two source entries share one.
 - Only the calls for them change the repeat mode, or turn shuffle on or off.
 - A refused call changes nothing. A call is refused only for a row or a position that isn't there, a change to a later lap, a hand-queued item dragged behind the source, or bringing up the source entry that playback is on.
 
 **Saving**
-- A queue that's restored from a save has the same current entry, source, modes and next id, the same upcoming list through any number of laps, and as much of the newest history as was asked for. Saving only reads the queue, which the compiler enforces.
+- A queue that's restored from a save has the same current entry, source, modes and next id, the same upcoming list through any number of laps, and as much of the newest history as was asked for. That a save opens at all, and what Previous and edits do afterwards, are only tested.
+- Saving only reads the queue, which the compiler enforces.
 - A save that's cut short, has bytes added at its end, or has one byte changed is refused as damaged.
 
 ## What's checked on every call
-- That a restored queue keeps the rules, whatever the bytes. The checks are proved to ensure that no entry is in a lap's waiting rows twice, that no two source entries share an id and no hand-queued one shares its own, that no entry's id will be given out again, and that Previous has a step for each source entry in the history.
+- That a restored queue keeps these rules, whatever the bytes. The checks are proved to ensure them, and the other rules are only tested.
+  - No entry is waiting twice in the lap.
+  - No two source entries share an id, and each hand-queued entry has an id of its own.
+  - No entry's id will be given out again.
+  - Previous has a way back from each source entry in the history.
 - That `update_source` pairs each item with an equal one, and uses none twice. The diff and the search that it relies on aren't proved.
 - Indexes that aren't proved to be in range.
 
 ## What's only tested
 By examples, by random sessions that mix every call, and by laps of a million entries:
-- That `update_source` recognizes as many old items as it can, and takes as few as it can to have moved, up to 100. Also which of two equal ones it picks. The proofs about an edit cover the entries that it recognized.
+- That `update_source` recognizes as many old items as it can, and takes as few as it can to have moved, up to 100. Also which of two equal ones it picks.
 - That an `update_source` that only adds items reorders no row of a lap that follows the source. For other laps, and for `insert_source`, that follows from what's proved.
 - Whether a new entry joins an unshuffled lap with a dragged or removed row, and that it then goes beside its nearest waiting neighbor that wasn't dragged.
 - Where an unshuffled lap carries on once the entry that playback is on has been removed, or once Previous has gone back to a removed one, beyond what's said above.
