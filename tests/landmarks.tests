@@ -1,0 +1,54 @@
+// Updates of a list with repeats. J is a jingle, and a landmark is an item that's in each version
+// exactly once.
+import ./letters { Letters, picture, playing, press_next, spelled }
+import ./sessions { lap_ids, source_ids }
+
+fn update(edit queue: Letters, version: Str) { queue.update_source(version.char_list()) }
+
+test "dropping what has played and appending more skips no song" {
+  var queue = playing("aJbJcJdJe", 8)
+  update(edit queue, "dJeJfJgJh")
+  expect picture(queue) == "aJbJcJd[J]eJfJgJh" and queue.current() == queue.source_entries()[1]
+  expect source_ids(queue) == [6, 7, 8, 9, 10, 11, 12, 13, 14]
+}
+
+test "after a whole shuffled lap, that update leaves just the appended entries" (seed: u64) {
+  var queue = playing("aJbJcJdJe", 0)
+  queue.shuffle(seed)
+  press_next(edit queue, 9)
+  update(edit queue, "dJeJfJgJh")
+  expect lap_ids(queue).sorted() == source_ids(queue)[3..]
+}
+
+test "a jingle that's dropped from the start isn't the one that's appended" {
+  var queue = playing("JaJbJc")
+  update(edit queue, "aJbJcJ")
+  expect picture(queue) == "[J]aJbJcJ" and queue.current()?.id == 0
+  expect source_ids(queue) == [1, 2, 3, 4, 5, 6]
+}
+
+test "the jingle that's kept is the one beside its landmark, so it keeps its turn" {
+  var queue = playing("aJbJc", 3)
+  update(edit queue, "Jc")
+  expect picture(queue) == "aJ[b]Jc" and lap_ids(queue) == [3, 4]
+}
+
+test "the jingle that's kept doesn't get a second turn in a shuffled lap" {
+  var queue = playing("aJbJc", 0)
+  queue.shuffle(29)
+  expect press_next(edit queue, 2) == "Jc" and queue.history()[0].id == 3
+  update(edit queue, "Jc")
+  expect picture(queue) == "J[c]"
+}
+
+test "playback doesn't jump back to a new copy of its song" {
+  var queue = playing("abc")
+  update(edit queue, "XaYabc")
+  expect picture(queue) == "[a]bc" and queue.current() == queue.source_entries()[3]
+}
+
+test "if landmarks change their order, as few items as can be have moved" {
+  var queue = playing("JaJbJ")
+  update(edit queue, "JbJaJ")
+  expect source_ids(queue) == [0, 3, 4, 1, 2] and spelled(queue.upcoming(9)) == "bJaJ"
+}
