@@ -1,5 +1,7 @@
 // Updates of a list with repeats. J is a jingle, and a landmark is an item that's in each version
 // exactly once.
+import playqueue { PlayQueue }
+import random
 import ./letters { Letters, picture, playing, press_next, spelled }
 import ./sessions { lap_ids, source_ids }
 
@@ -52,3 +54,42 @@ test "if landmarks change their order, as few items as can be have moved" {
   update(edit queue, "JbJaJ")
   expect source_ids(queue) == [0, 3, 4, 1, 2] and spelled(queue.upcoming(9)) == "bJaJ"
 }
+
+test "dropping a played start and appending more loses no waiting entry, and repeats none" (
+  seed: u64,
+) {
+  var rng = random.new(seed)
+  for _ in 0..50 {
+    dropped = songs(edit rng, 100)
+    kept = songs(edit rng, 200)
+    appended = songs(edit rng, 300)
+    before = dropped + kept
+    after = kept + appended
+    landmarks = before.filter(item => is_in_once(before, item) and is_in_once(after, item))
+    if landmarks.is_empty() or not landmarks.all(item => kept.has(item)) { continue }
+
+    var queue = PlayQueue<Int>.new(before)
+    for _ in 0..dropped.size + rng.below(kept.size) { queue.next() }
+    if rng.chance(0.3) {
+      queue.shuffle(rng.next())
+      for _ in 0..rng.below(before.size) { queue.next() }
+    }
+
+    // An entry's id is its first position, and the appended ones take the next ids.
+    waiting = queue.upcoming(before.size).filter(entry => entry.id >= dropped.size)
+    queue.update_source(after)
+    expect queue.source_entries().map(entry => entry.id)
+      == List.filled_by(after.size, position => dropped.size + position)
+
+    rows = queue.upcoming(after.size)
+    expect rows.filter(entry => entry.id < before.size) == waiting
+    expect rows.size == waiting.size + appended.size
+  }
+}
+
+// Returns some of three jingles, mixed with songs that are numbered from `first`.
+fn songs(edit rng: random.Rng, first: Int) -> List<Int> {
+  List.filled_by(rng.below(10), at => if rng.chance(0.3) { first + at } else { rng.below(3) })
+}
+
+fn is_in_once(items: [Int], item: Int) -> Bool { items.count(other => other == item) == 1 }
