@@ -17,6 +17,7 @@
 11. Saving never changes what's playing, what has played or what's to come.
 12. The song that I bring up is the next one that Next plays.
 13. Bringing a song up never interrupts what's playing, and never drops or reorders the other rows that were waiting.
+14. Dropping a played start of my list and appending more loses no waiting entry, if it has landmarks, all in the part that's kept. A landmark is an item that's in each version exactly once.
 
 ## Other rules
 - The history is the way back: Previous makes its last entry current again, and what was current is upcoming again.
@@ -49,8 +50,9 @@
 - If a lap that isn't restored has ended since, unshuffled Previous to a removed entry carries on at whichever comes first in the source, of the entry that followed the removed one then, the entries that the undone play took, the entry that Previous leaves, and those still waiting.
 - A choice whose lap isn't restored took only the chosen entry.
 - The rule for Previous to a removed entry also covers a lap with a dragged or removed row. That lap gains all that lies between the place where it carries on and the entry that Previous leaves.
-- Where `update_source` can't tell from their neighbors which of two equal items was removed, it picks one. `remove_source` says exactly. Equal items that were moved keep their order.
-- `update_source` takes as few items to have moved as it can. Past 100 moves, where dropping one copy of a song and adding a copy of another counts as a move, it may read in more. In a list with many repeats, playback can then jump to another copy's place.
+- Where README.md's rule on landmarks doesn't say which of two equal items was removed, and nor does the count of moves, `update_source` picks one. Equal items that were moved keep their order.
+- A copy that's now after the last landmark can't be one from before the first, but it's still taken for any other that has left its place.
+- Within the rule on landmarks, `update_source` takes as few items to have moved as it can. Past 100 moves, where dropping one copy of a song and adding a copy of another counts as a move, it may read in more. If landmarks keep their order, that's 100 in each stretch that they mark off.
 - Saving twice gives the same bytes, and so does saving a queue that was just restored from them, unless they're in an older format.
 - A save with a limit restores as if the history had been trimmed to it, and holds nothing that only the forgotten plays needed.
 - A save opens as any kind of item that can read its items. So a record can gain a field, a save of Chars also opens as whole numbers, and one with no items opens as any kind.

@@ -38,7 +38,7 @@ A *position* is an index into the source, a *row* is an index into the upcoming 
 | `set_repeat(mode)`, `repeat` | The modes are `:off`, `:all` and `:one`. |
 | `source_entries()` | Returns the source in its own order. |
 | `insert_source(position, items)`, `remove_source(position)`, `move_source(from, to)` | Edit the source. |
-| `update_source(items)` | Takes a new version of the source, and works out the edits. Items have to be usable as a Map's keys. |
+| `update_source(items)` | Takes a new version of the source, and works out the edits. Items have to be usable as a Map's keys. See below. |
 | `switch_source(items)` | Changes to another list, from its start. |
 | `trim_history(count)` | Forgets older plays. Otherwise the history keeps growing. |
 | `save()`, `save(max_history: count)`, `PlayQueue<Item>.restore(bytes)` | Turn a queue into bytes, and back. See below. |
@@ -48,6 +48,16 @@ Previous from an entry that `play_source` chose brings back the lap that the cho
 `bring_up` drags an entry's row in this lap to the top, so ahead of a hand-queued item it becomes hand-queued too, with a new id. An entry that has no row, because it's behind playback or was skipped or removed, gets one. But a shuffled lap plays each entry only once, so if the entry has already played there, its item is queued by hand instead. The latest source entry to play is refused, with `:latest_to_play(position)`.
 
 A bad row or position fails with a `Refusal`. Source edits, shuffling, choosing and Previous take time in proportion to the source: measured, about a millisecond for 10,000 entries, and a tenth or two of a second for a million. `update_source` of a wholly reordered million takes about a second, or two if it's nearly all repeats. `bring_up` searches the lap, which takes about two milliseconds for a million.
+
+## Updating a list with repeats
+`update_source` sees only items, so it can't always tell the copies of one apart. It goes by *landmarks*, which are the items that are in each version exactly once. If there are landmarks, and they all keep their order:
+- No landmark has moved, even if more copies then did.
+- A copy that still touches the same landmark on the same side, directly or through a run of such copies, is the same entry. Where two landmarks disagree, either may win.
+- A copy that was before the first landmark is never taken for one that's now after the last. The one is removed, and the other is new.
+
+So dropping a played start of the list and appending more loses no waiting entry, if there are landmarks and they're all in the part that's kept.
+
+Beyond that rule, it guesses that as few items as possible have moved, and recognizes as many as it can. **A wrong guess can move playback** to another copy's place, so that entries are skipped or play again. If you know what changed, `insert_source`, `remove_source` and `move_source` edit exactly.
 
 ## Saving
 A restored queue goes on exactly as the saved one would have, with the same ids, later laps and way back. You store the bytes:
@@ -149,7 +159,8 @@ Playback is *on* the latest source entry to play, even if a hand-queued item has
 
 ## What's only tested
 By examples, by random sessions that mix every call, and by laps of a million entries:
-- That `update_source` recognizes as many old items as it can, and takes as few as it can to have moved, up to 100. Also which of two equal ones it picks.
+- That `update_source` follows the rule on landmarks, so that dropping a played start and appending more loses no waiting entry.
+- That within that rule, it recognizes as many old items as it can, and takes as few as it can to have moved, up to 100. Also which of two equal ones it picks.
 - That an `update_source` that only adds items reorders no row of a lap that follows the source. For other laps, and for `insert_source`, that follows from what's proved.
 - Whether a new entry joins an unshuffled lap with a dragged or removed row, and that it then goes beside its nearest waiting neighbor that wasn't dragged.
 - Where an unshuffled lap carries on once the entry that playback is on has been removed, or once Previous has gone back to a removed one, beyond what's said above.

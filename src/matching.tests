@@ -6,14 +6,28 @@ test "as many items are paired as can be, each with an equal one" (
   before: List<Song>,
   after: List<Song>,
 ) {
+  check_all_are_paired(before, after)
+}
+
+// Checks that equal items are only left unpaired where landmarks say that they're different.
+fn check_all_are_paired<Item: Key + Owned + Copy>(before: [Item], after: [Item]) {
+  indexes = old_indexes(before, after)
   var used = Set<Size>()
-  for now, index in old_indexes(before, after) {
+  for now, index in indexes {
     was = index else continue
     expect before[was] == after[now] and not used.has(was)
     used.add(was)
   }
 
-  expect used.size == Song.all.sum(song => min(copies(before, song), copies(after, song)))
+  landmarks = plain_landmarks(before, after)
+  for was, item in before {
+    if used.has(was) { continue }
+    for now, index in indexes {
+      if index is none and after[now] == item {
+        expect goes_from_start_to_end((was, now), landmarks)
+      }
+    }
+  }
 }
 
 fn copies<Item: Equal>(items: [Item], item: Item) -> Int { items.count(other => other == item) }
@@ -33,6 +47,7 @@ test "however many items are removed or added, no more are taken to have moved t
   unmoved = short.size
 
   // It gains up to 100 copies of the same items, and any number of others, which are negative.
+  kept = Set.of(short)
   for _ in 0..[0, rng.below(4), 100][rng.below(3)] {
     short.insert(rng.below(short.size + 1), rng.below(kinds))
   }
@@ -40,6 +55,9 @@ test "however many items are removed or added, no more are taken to have moved t
   for _ in 0..rng.below(300) {
     short.insert(rng.below(short.size + 1), -1 - rng.below(kinds))
   }
+
+  // A landmark outranks the count of moves, even if it was really removed and then added elsewhere.
+  if plain_landmarks(long, short).any(((was, _)) => not kept.has(long[was])) { return }
 
   for indexes in [old_indexes(long, short), old_indexes(short, long)] {
     expect most_in_order(indexes.filter_map(index => index)) >= unmoved
@@ -62,6 +80,7 @@ test "landmarks that keep their order tell the copies apart" (seed: u64) {
   var rng = random.new(seed)
   for _ in 0..100 {
     (before, after) = random_update(edit rng)
+    check_all_are_paired(before, after)
     landmarks = plain_landmarks(before, after)
     if landmarks.is_empty() { continue }
     pairs = pairs_of(old_indexes(before, after))

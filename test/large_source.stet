@@ -20,6 +20,11 @@ fn main() -> u8 {
     return 1
   }
 
+  if not updates_among_jingles() {
+    Log.line("an update didn't keep the waiting entries of a list with jingles")
+    return 1
+  }
+
   if not reopens_after_choices() {
     Log.line("the lap from before ten choices didn't come back from a save")
     return 1
@@ -82,6 +87,15 @@ fn brings_up_entries() -> Bool {
   rows = reopened.upcoming(size)
   rows.map(entry => entry.item) == wanted + lap[size / 2 + 2..size - 1]
     and rows.count(entry => entry.origin is :queued) == 1
+}
+
+// Drops the played half of a list in which every other item is a jingle, and appends as much.
+fn updates_among_jingles() -> Bool {
+  items = numbers(0, size + size / 2).map(item => if item % 2 == 0 { item } else { -1 })
+  var queue = PlayQueue<Int>.new(items[..size])
+  queue.skip_to(size / 2 + 1)
+  queue.update_source(items[size / 2..])
+  queue.upcoming(size).map(entry => entry.id) == numbers(size / 2 + 2, size + size / 2)
 }
 
 fn reopens_after_choices() -> Bool {

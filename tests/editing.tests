@@ -303,11 +303,11 @@ test "a new version of the list keeps the place, even among duplicates" {
 }
 
 test "equal items that move together keep their order, so playback stays on the same one" {
-  (presses, expected) = each((1, "[a]a"), (2, "a[a]"))
-  var queue = playing("aabcd", presses)
+  (presses, expected) = each((1, "[a]ae"), (2, "a[a]e"))
+  var queue = playing("aabcde", presses)
   before = copy queue.source_entries()
-  queue.update_source("bcdaa".char_list())
-  expect queue.source_entries() == before[2..] + before[..2]
+  queue.update_source("bcdaae".char_list())
+  expect queue.source_entries() == before[2..5] + before[..2] + before[5..]
   expect picture(queue) == expected
 }
 

@@ -29,6 +29,19 @@ test "a jingle that's dropped from the start isn't the one that's appended" {
   expect source_ids(queue) == [1, 2, 3, 4, 5, 6]
 }
 
+test "only copies that go from before every landmark to after them all are taken for new ones" {
+  (before, after, ids) = each(
+    ("aabcd", "bcdaa", "2 3 4 5 6"),
+    ("bcdaa", "aabcd", "3 4 0 1 2"),
+    ("aabac", "bcaa", "2 4 3 5"),
+    ("aabc", "baca", "2 0 3 4"),
+  )
+
+  var queue = playing(before)
+  update(edit queue, after)
+  expect source_ids(queue).map(id => "{id}").join(" ") == ids
+}
+
 test "the jingle that's kept is the one beside its landmark, so it keeps its turn" {
   var queue = playing("aJbJc", 3)
   update(edit queue, "Jc")
