@@ -1,4 +1,4 @@
-import playqueue { PlayQueue }
+import playqueue { PlayQueue, Repeat }
 import ./letters { Letters, picture, playing, press_next, spelled }
 
 // Whether the top row is the source's own entry at this position, with its id.
@@ -99,11 +99,40 @@ test "under repeat-one, an entry that's brought up waits for Next" {
   expect press_next(edit queue, 9) == "cb"
 }
 
-test "the entry that opens the next lap has no row in this one, so it gets one" {
+test "bringing up the top row changes nothing, even if it opens the next lap" {
   var queue = playing("abc", 3)
   queue.set_repeat(:all)
+  before = queue.save()
   queue.bring_up(0)
-  expect picture(queue, 4) == "ab[c]aabc" and queue.remaining() == 1
+  expect picture(queue, 3) == "ab[c]abc" and queue.remaining() == 0 and queue.save() == before
+  queue.bring_up(1)
+  expect picture(queue, 4) == "ab[c]babc"
+}
+
+test "the entry that opens the next shuffled lap isn't queued by hand, though it has played" {
+  var queue = playing("abc", 0)
+  queue.set_repeat(:all)
+  queue.shuffle(1)
+  press_next(edit queue, 3)
+  before = queue.save()
+  queue.bring_up(1)
+  expect picture(queue, 3) == "ab[c]bca" and is_on_top(queue, 1) and queue.save() == before
+}
+
+test "the entry that opens the next lap is still brought up if it isn't the top row" {
+  (repeat, queued, expected) = each((Repeat.off, "", "a"), (:one, "", "a"), (:all, "Q", "aQabc"))
+  var queue = playing("abc", 3)
+  queue.set_repeat(repeat)
+  for letter in queued.chars { queue.add_to_queue(letter) }
+  queue.bring_up(0)
+  expect spelled(queue.upcoming(5)) == expected
+}
+
+test "the latest source entry to play is refused, even if it's the top row" {
+  var queue = playing("a")
+  queue.set_repeat(:all)
+  expect is_on_top(queue, 0)
+  expect queue.bring_up(0) fails :latest_to_play(0)
 }
 
 test "going back to an entry that was brought up takes its row" {
