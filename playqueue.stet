@@ -281,10 +281,14 @@ pub fn PlayQueue.drag(edit self, from: Int, to: Int) fails Refusal {
 // its item is queued by hand instead. This takes time in proportion to the source's size.
 pub fn PlayQueue.bring_up(edit self, position: Int) fails Refusal {
   spec wanted = (old @source.entries).get(position)
+  spec was_next = identical((old self).entry_at(0), wanted)
 
   claim succeeds == (wanted is some(each) and old @source.playing_id() != each.id)
-  claim if succeeds { @has_brought_up(old self, position) } else { identical(self, old self) }
-  claim if identical((old @rows()).get(0), wanted) { identical(self, old self) }
+  claim if fails or was_next {
+    identical(self, old self)
+  } else {
+    @has_brought_up(old self, position)
+  }
 
   // A shuffled lap gets back only an entry that it missed.
   claim if @is_shuffled() {

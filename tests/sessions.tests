@@ -288,6 +288,11 @@ fn Listener.bring_up(edit self, edit queue: Letters, position: Int) {
   rows = queue.upcoming(queue.remaining())
   var dragged = copy queue
   queue.bring_up(position)
+  if dragged.upcoming(1) == [entry] {
+    expect queue.save() == dragged.save()
+    return
+  }
+
   if rows.find(entry) is some(row) {
     @drag(edit dragged, row, 0)
     expect queue.save() == dragged.save()
