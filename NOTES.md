@@ -1,7 +1,7 @@
 # Notes
 
 ## Open questions
-- What should bringing up an entry do if it has already played in this shuffled lap? An entry with no row is meant to get one, but that lap would then play it twice, against rule 2. So its item is queued by hand at the top instead, with a new id. Next still plays it, and the lap stays as it was.
+None.
 
 ## Rules that must always hold
 1. The upcoming list is exactly what I'll hear if I keep pressing Next.
@@ -18,6 +18,7 @@
 12. The song that I bring up is the next one that Next plays.
 13. Bringing a song up never interrupts what's playing, and never drops or reorders the other rows that were waiting.
 14. Dropping a played start of my list and appending more loses no waiting entry, if it has landmarks, all in the part that's kept. A landmark is an item that's in each version exactly once.
+15. Bringing up the entry that's already next changes nothing.
 
 ## Other rules
 - The history is the way back: Previous makes its last entry current again, and what was current is upcoming again.
@@ -35,9 +36,9 @@
 - Going back into the lap before forgets any drags and removals in the one that's left. Entries that were added since the lap before ended join it, unless it's unshuffled and they're behind playback. If it's shuffled or has a dragged or removed row, they come last.
 - Going back to before a switch of lists leaves the new list's lap as it is, with its drags and removals.
 - A source entry that's dragged ahead of a hand-queued item becomes hand-queued, with a new id. A hand-queued item can't be dragged behind a source entry.
-- Bringing up an entry drags its row in this lap to the top, so it becomes hand-queued if any item is. If the row is already there, nothing changes.
-- An entry that's brought up with no row in this lap gets one, and counts as dragged, even if the next lap was about to open with it. The exception is one that has played in this shuffled lap, even in a play that's been trimmed, whose item is queued by hand instead.
-- The latest source entry to play can't be brought up, even if a hand-queued item has played since.
+- Bringing up an entry drags its row in this lap to the top, so it becomes hand-queued if any item is. If it's already the top row of the upcoming list, even as the first of the next lap, nothing changes.
+- Any other entry that's brought up with no row in this lap gets one, and counts as dragged. The exception is one that has played in this shuffled lap, even in a play that's been trimmed, whose item is queued by hand instead.
+- The latest source entry to play can't be brought up, even if a hand-queued item has played since, or it's the top row.
 - Previous to an entry that's waiting again, because it was brought up, takes its row out of the lap.
 - Drags and removals of source rows last until the lap ends or shuffle changes.
 - Unshuffled, playback follows the current entry when it's moved, and an entry that's added behind it waits for the next lap. Once a source row has been dragged or removed, the lap keeps the listener's order, and moves in the source show from the next lap.

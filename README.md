@@ -45,9 +45,9 @@ A *position* is an index into the source, a *row* is an index into the upcoming 
 
 Previous from an entry that `play_source` chose brings back the lap that the choice ended, unless shuffle has changed or the list was switched since. Only the latest ten choices keep their lap, at 8 bytes for each entry that was waiting. Going back from an older one stays in the lap that it began.
 
-`bring_up` drags an entry's row in this lap to the top, so ahead of a hand-queued item it becomes hand-queued too, with a new id. An entry that has no row, because it's behind playback or was skipped or removed, gets one. But a shuffled lap plays each entry only once, so if the entry has already played there, its item is queued by hand instead. The latest source entry to play is refused, with `:latest_to_play(position)`.
+`bring_up` drags an entry's row in this lap to the top, so ahead of a hand-queued item it becomes hand-queued too, with a new id. An entry that has no row, because it's behind playback or was skipped or removed, gets one. But a shuffled lap plays each entry only once, so if the entry has already played there, its item is queued by hand instead. If the entry is already the top row of the upcoming list, even as the first of the next lap, nothing changes. The latest source entry to play is refused, with `:latest_to_play(position)`.
 
-A bad row or position fails with a `Refusal`. Source edits, shuffling, choosing and Previous take time in proportion to the source: measured, about a millisecond for 10,000 entries, and a tenth or two of a second for a million. `update_source` of a wholly reordered million takes about a second, or two if it's nearly all repeats. `bring_up` searches the lap, which takes about two milliseconds for a million.
+A bad row or position fails with a `Refusal`. Source edits, shuffling, choosing and Previous take time in proportion to the source: measured, about a millisecond for 10,000 entries, and a tenth or two of a second for a million. `update_source` of a wholly reordered million takes about a second, or two if it's nearly all repeats. `bring_up` searches the lap, which takes about two milliseconds for a million. If no row is left in a shuffled lap under repeat-all, it works out the next lap as `upcoming` does, in about a tenth of a second.
 
 ## Updating a list with repeats
 `update_source` sees only items, so it can't always tell the copies of one apart. It goes by *landmarks*, which are the items that are in each version exactly once. If there are landmarks, and they all keep their order:
@@ -117,14 +117,14 @@ Playback is *on* the latest source entry to play, even if a hand-queued item has
 - It's exactly what repeated presses of Next play, through any number of laps, shuffled or not.
 - Hand-queued items head it, and one leaves it only when it's played or removed.
 - A drag puts its row where it was dropped, and a removal takes out just its row. The other rows of the lap keep their order, hand-queued or not.
-- Straight after a song is brought up, it's the one that Next plays, and all the other rows of the lap stay, in order. If its row in this lap was already on top, nothing changes. A later call can displace it, such as a shuffle, or an insert under shuffle.
+- Straight after a song is brought up, it's the one that Next plays, and all the other rows of the lap stay, in order. If it was already the top row, even as the first of the next lap, nothing changes. A later call can displace it, such as a shuffle, or an insert under shuffle.
 - A skip plays the row that was listed, and adds only what was current to the history. If it's a source row, the lap carries on with the rows that were listed after it.
 - Unshuffled, and with no source row dragged, brought up or removed, the lap is all of the source after playback's place, in order.
 
 **A shuffled lap plays each entry once**
 - Turning shuffle on, or choosing an entry under shuffle, lists every source entry once, counting duplicates separately, apart from the one that playback is on. Each later lap is dealt with every entry once.
 - Under shuffle, inserting, removing, moving or `update_source` drops no waiting entry that's still in the source, gives none a second turn, and keeps their order. Every new entry joins the lap. An unshuffled lap with a dragged or removed row also keeps its waiting entries, in order.
-- Bringing up an entry that has no row in a shuffled lap gives it one only if the lap recorded that its row was skipped, removed or turned into a hand-queued item. Otherwise its song is queued by hand, and so is heard again. Keeping that record is only tested.
+- Bringing up an entry that has no row in a shuffled lap gives it one only if the lap recorded that its row was skipped, removed or turned into a hand-queued item. Otherwise, unless it's already next, its song is queued by hand, and so is heard again. Keeping that record is only tested.
 - However Next, skips, those edits and Previous are mixed, going back over those plays leaves a shuffled lap with the entries that it would have had after just the edits, even across the end of a lap. Those that it already had keep their order.
 - Under shuffle, going back to before a shuffle, or a choice whose lap isn't restored, puts the source entry that was left at the front of the lap, and takes out only the one that playback returns to.
 

@@ -259,6 +259,7 @@ pub fn PlayQueue.drag(edit self, from: Int, to: Int) fails Refusal {
       }
   }
 
+  claim every position in @source.waiting.items() { (old @source.waiting.items()).has(position) }
   claim if from == to or from < old @queued.size { identical(@source, old @source) }
   claim if fails { identical(self, old self) }
 
@@ -278,7 +279,8 @@ pub fn PlayQueue.drag(edit self, from: Int, to: Int) fails Refusal {
 
 // Makes an entry of the source what Next plays, by dragging its row in this lap to the top. If it
 // has no row, it gets one. But a shuffled lap plays an entry only once, so if it has played there,
-// its item is queued by hand instead. This takes time in proportion to the source's size.
+// its item is queued by hand instead. If it's already next, even as the first of the next lap,
+// nothing changes. This takes time in proportion to the source's size.
 pub fn PlayQueue.bring_up(edit self, position: Int) fails Refusal {
   spec wanted = (old @source.entries).get(position)
   spec was_next = identical((old self).entry_at(0), wanted)
@@ -297,6 +299,7 @@ pub fn PlayQueue.bring_up(edit self, position: Int) fails Refusal {
 
   @check_position(position)
   if @source.is_on(position) { fail :latest_to_play(position) }
+  if @is_next(position) { return }
   match @source.find_or_add_row(position) {
     some(row) => @drag(@queued.size + row, 0)
     none => @play_next(@source.entries[position].item)
@@ -450,6 +453,15 @@ pub fn PlayQueue.trim_history(edit self, count: Size) {
 
 fn PlayQueue.has_row(self, row: Int) -> Bool {
   row >= 0 and (row < @queued.size or @source.has_row(row - @queued.size, @repeat is :all))
+}
+
+// Whether the source's entry at this position is the top row, in this lap or the next.
+fn PlayQueue.is_next(self, position: Int) -> Bool {
+  proved require 0 <= position < @source.entries.size
+
+  claim result == identical(@entry_at(0), @source.entries.get(position))
+
+  @queued.is_empty() and @upcoming(1).first()?.id == @source.entries[position].id
 }
 
 fn PlayQueue.play_row(edit self, row: Int) {
