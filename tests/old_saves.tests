@@ -3,12 +3,14 @@
 //
 // What's expected was taken from the queues that were saved, and not from restored ones.
 import bytes { Bytes }
+import crc
 import playqueue { Entry, PlayQueue }
 
 const shuffled_texts: [u8] = embed "saves/1-shuffled-texts.save"
 const dragged_records: [u8] = embed "saves/1-dragged-records.save"
 const chosen_numbers: [u8] = embed "saves/1-chosen-numbers.save"
 const missed_texts: [u8] = embed "saves/2-missed-texts.save"
+const chosen_texts: [u8] = embed "saves/2-chosen-texts.save"
 
 data Song is Bytes { title: Text, length: Duration }
 
@@ -85,6 +87,21 @@ test "format 2: texts, with rows that a shuffled lap missed on each side of a ch
     expect listed(queue.upcoming(9), text => text) == rows and brought_up(queue) == tops
     queue.previous()
   }
+}
+
+test "format 2: texts, with two rows removed from the shuffled lap that a choice ended" {
+  var queue = PlayQueue<Text>.restore(chosen_texts)
+  queue.previous()
+  queue = PlayQueue<Text>.restore(queue.save())
+  expect queue.current()?.item == "a" and listed(queue.upcoming(9), text => text) == "b:1 c:2 e:4"
+}
+
+test "format 2: that save is damaged if it says that the lap missed one entry twice" {
+  var altered = copy chosen_texts[..160]
+  expect chosen_texts.size == 164 and altered[112] == 3
+  altered[112] = 5
+  altered.put_le32(crc.crc32(0, altered))
+  expect PlayQueue<Text>.restore(altered) fails :damaged
 }
 
 // Lists the top row that bringing up each entry would give, if it's not refused.
