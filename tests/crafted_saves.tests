@@ -244,3 +244,111 @@ fn check_rules(queue: Letters) {
   var by_id = Map<Int, Entry<Char>>()
   for entry in entries { expect by_id.get_or_insert(entry.id, entry) == entry }
 }
+
+test "whatever save opens, that queue's later saves open too" (seed: u64) {
+  var rng = random.new(seed), genuine = playing("aabcde", 0)
+  if rng.chance(0.7) { genuine.shuffle(rng.next()) }
+  for _ in 0..rng.below(25) { call_anything(edit genuine, edit rng) }
+  for _ in 0..40 {
+    altered = crafted(genuine, (edit save) => {
+      for _ in 0..=rng.below(2) { save.alter(edit rng) }
+    })
+
+    var queue = Letters.restore(altered) catch :damaged { continue }
+    for _ in 0..rng.below(8) {
+      call_anything(edit queue, edit rng)
+      check_saves_open(queue, edit rng)
+    }
+
+    // A flaw in the way back only shows once Previous has reached it.
+    while queue.previous() {
+      var trial = copy queue
+      check_saves_open(trial, edit rng)
+      call_anything(edit trial, edit rng)
+      check_saves_open(trial, edit rng)
+    }
+  }
+}
+
+fn check_saves_open(queue: Letters, edit rng: random.Rng) {
+  expect Letters.restore(queue.save()) succeeds
+  expect Letters.restore(queue.save(max_history: rng.below(4))) succeeds
+}
+
+// This favors the calls that leave something in a lap, or keep a lap for Previous.
+fn call_anything(edit queue: Letters, edit rng: random.Rng) {
+  position = rng.below(queue.source_entries().size + 1)
+  match rng.below(20) {
+    0..=5 => sessions.disturb_lap(edit queue, edit rng)
+    6..=8 => queue.next()
+    9 | 10 => queue.previous()
+    11 | 12 => queue.play_source(position) catch :no_such_position(_) {}
+    13 => queue.bring_up(position) catch :no_such_position(_) | :latest_to_play(_) {}
+    14 | 15 => _ = sessions.edit_source(edit queue, edit rng)
+    16 => queue.add_to_queue('Q')
+    17 => queue.set_repeat(if queue.repeat is :all { :off } else { :all })
+    18 => if rng.chance(0.5) { queue.shuffle(rng.next()) } else { queue.unshuffle() }
+    else => queue.trim_history(rng.below(9))
+  }
+}
+
+// Changes one field. A random byte seldom leaves a save that can be read, but this always does.
+fn Save.alter(edit self, edit rng: random.Rng) {
+  number = rng.below(@next_id + 2) - 1
+  if not @source.steps.is_empty() and rng.chance(0.6) {
+    return @source.steps[rng.below(@source.steps.size)].alter(number, edit rng)
+  }
+
+  match rng.below(9) {
+    0 => replace_one(edit @entries.source, number, edit rng)
+    1 => replace_one(edit @entries.queued, number, edit rng)
+    2 => if not @entries.played.is_empty() {
+      @entries.played[rng.below(@entries.played.size)].id = number
+    }
+    3 => @next_id += rng.below(3)
+    4 => alter_list(edit @source.waiting, number, edit rng)
+    5 => alter_list(edit @source.missed, number, edit rng)
+    6 => @source.place = if rng.chance(0.5) { :on(number) } else { :before(number) }
+    7 => @source.order = random_order(number, edit rng)
+    else => @source.steps_since_restart = rng.below(@source.steps.size + 1)
+  }
+}
+
+fn Step.alter(edit self, number: Int, edit rng: random.Rng) {
+  if edit @ended is some(lap) and rng.chance(0.6) {
+    match rng.below(4) {
+      0 => lap.order = random_order(number, edit rng)
+      1 => lap.newest = number
+      else => alter_list(edit lap.missed, number, edit rng)
+    }
+
+    return
+  }
+
+  id = if rng.chance(0.7) { some(number) } else { none }
+  match rng.below(6) {
+    0 => @on = id
+    1 => @following = id
+    2 => @was_at_start = not @was_at_start
+    3 => @is_choice = not @is_choice
+    4 => alter_list(edit @taken, number, edit rng)
+    else => @ended = id.map(newest => Lap { order: random_order(number, edit rng), newest })
+  }
+}
+
+fn alter_list(edit list: List<Int>, number: Int, edit rng: random.Rng) {
+  if not list.is_empty() and rng.chance(0.6) { list.remove(rng.below(list.size)) }
+  if rng.chance(0.7) { list.insert(rng.below(list.size + 1), number) }
+}
+
+fn replace_one(edit list: [Int], number: Int, edit rng: random.Rng) {
+  if not list.is_empty() { list[rng.below(list.size)] = number }
+}
+
+fn random_order(dragged: Int, edit rng: random.Rng) -> Order {
+  match rng.below(3) {
+    0 => :listed
+    1 => :rearranged(Set.of([dragged]))
+    else => :shuffled(rng.next())
+  }
+}
