@@ -19,6 +19,7 @@ None.
 13. Bringing a song up never interrupts what's playing, and never drops or reorders the other rows that were waiting.
 14. Dropping a played start of my list and appending more loses no waiting entry, if it has landmarks, all in the part that's kept. A landmark is an item that's in each version exactly once.
 15. Bringing up the entry that's already next changes nothing.
+16. Whatever save opens, that queue's later saves open too, short of the limit on ids.
 
 ## Other rules
 - The history is the way back: Previous makes its last entry current again, and what was current is upcoming again.

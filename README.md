@@ -172,5 +172,6 @@ By examples, by random sessions that mix every call, and by laps of a million en
 - That a save is never refused when it's intact and its items are of the right kind, and that the other two reasons are given when they should be.
 - That Previous and edits do in a restored queue what they would have in the saved one, with or without a limit. That saving it gives the same bytes, and that a limited save holds nothing that only forgotten plays needed.
 - That the checks on a crafted save ensure the other rules: that its steps lead back through its history, that an id has one item, and that nothing that has played waits again in a shuffled lap.
+- That whatever save opens, that queue's later saves open too, unless it has used over half of the ids that an Int can hold.
 - That a hand-queued item's id is its own.
 - No call panics.

@@ -197,7 +197,8 @@ fn is_on_play(on: Id?, played: Id, in_list: Set<Id>) -> Bool {
   on == played or not (in_list.has(played) or on is some(id) and in_list.has(id))
 }
 
-// Whether only shuffled laps have missed entries, and this one's are in the list and not waiting.
+// Whether only shuffled laps have missed entries, none lists one twice, and this one's are in the
+// list and not waiting. Previous sees to the last two for a lap that it reopens.
 fn SavedSource.has_sound_misses(self, ids: [Id]) -> Bool {
   if not @order.is_shuffled() {
     return @missed.is_empty()
@@ -207,6 +208,9 @@ fn SavedSource.has_sound_misses(self, ids: [Id]) -> Bool {
   missed = Set.of(@missed)
   ids.count(id => missed.has(id)) == @missed.size
     and not @waiting.any(position => missed.has(ids[position]))
+    and not @steps.any(
+      step => step.ended is some(lap) and Set.of(lap.missed).size < lap.missed.size
+    )
 }
 
 // Whether no entry can play twice in this lap, or in one that Previous can reopen. Only a shuffle
