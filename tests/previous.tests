@@ -1,4 +1,4 @@
-import ./letters { current, picture, playing, press_next, sorted, spelled }
+import ./letters { Letters, current, picture, playing, press_next, sorted, spelled }
 
 test "Previous goes back through what played, and stops at the first" {
   var queue = playing("abc")
@@ -185,4 +185,33 @@ test "entries that were added since a shuffled lap ended are shuffled in it too"
   queue.previous()
   heard = press_next(edit queue, 99)
   expect sorted(heard) == added and heard != added
+}
+
+test "going back to a removed first entry doesn't take in one that was added behind playback" {
+  saved_at = each("never", "the removal", "Previous")
+  var queue = playing("abcdef")
+  queue.remove_source(0)
+  if saved_at == "the removal" { queue = Letters.restore(queue.save()) }
+  queue.next()
+  queue.insert_source(0, ['X'])
+  if saved_at == "Previous" { queue = Letters.restore(queue.save()) }
+  queue.previous()
+  expect picture(queue) == "[a]bcdef"
+}
+
+test "going back to before any entry of the list had played takes in one that was added first" {
+  var queue = playing("abc", 0)
+  if each(false, true) {
+    queue.add_to_queue('Q')
+    queue.next()
+  } else {
+    queue = playing("Q")
+    queue.switch_source("abc".char_list())
+  }
+
+  if each(false, true) { queue = Letters.restore(queue.save()) }
+  queue.next()
+  queue.insert_source(0, ['X'])
+  queue.previous()
+  expect picture(queue) == "[Q]Xabc"
 }
