@@ -20,7 +20,7 @@ type Action =
   | edit_source
   | trim_history
 
-type Edit = insert | remove | move | update | switch
+pub type Edit = insert | remove | move | update | switch
 
 // What the listener knows, without looking inside the queue.
 type Listener {
