@@ -49,6 +49,7 @@ None.
 - An entry that's removed from the source plays on if it's current, and Previous can still reach it, but it's never upcoming again.
 - Unshuffled, playback keeps a removed entry's place through later edits, as the gap that leaves the most entries on the side where they were. If several do, it's the first, since playing an entry again is better than missing one.
 - Unshuffled, Previous to a removed entry carries on at whichever comes first in the source, of the entries that it brings back and those that were still waiting. From a later lap, if none of them is left, it carries on at those that were appended since.
+- That goes for a removed first entry too. But going back to before any entry of the list had played carries on at its start, with whatever has been added there. Only `switch_source` begins a new list.
 - If a lap that isn't restored has ended since, unshuffled Previous to a removed entry carries on at whichever comes first in the source, of the entry that followed the removed one then, the entries that the undone play took, the entry that Previous leaves, and those still waiting.
 - A choice whose lap isn't restored took only the chosen entry.
 - The rule for Previous to a removed entry also covers a lap with a dragged or removed row. That lap gains all that lies between the place where it carries on and the entry that Previous leaves.
@@ -62,4 +63,5 @@ None.
 - Bytes that look intact are refused as damaged unless their queue keeps every rule. That includes one that has used over half of the ids that an Int can hold, since it could run out.
 - A save opens in every later version, with the same upcoming list, shuffled laps too.
 - A save in format 1 doesn't say which rows a shuffled lap had skipped or removed, so bringing one of those up queues it by hand, as if it had played.
+- A save in format 1 or 2 doesn't tell the place of a removed first entry from the start of the list, so Previous to a place that it recorded there carries on at the start.
 - Saving takes time in proportion to what's saved, and restoring takes time and memory in proportion to the bytes given.

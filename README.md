@@ -87,7 +87,7 @@ fn main() {
 
 Items can be texts, whole numbers, or your own records that say `is Bytes` and don't contain themselves, as in `data Song is Bytes { title: Text, length: Duration }`. Only these two calls ask for that. `stet doc SCHEMAS` says how such a record can change and still open.
 
-`max_history` saves the queue as `trim_history` would have left it, and doesn't trim the live one. A queue that hasn't changed gives the same bytes, even after a restore from this version's format, so you can skip the write. A save opens in every later version, and tests/saves/ has samples that check this. This version writes format 2, which adds the entries that a shuffled lap has skipped or removed, at about 4 bytes each.
+`max_history` saves the queue as `trim_history` would have left it, and doesn't trim the live one. A queue that hasn't changed gives the same bytes, even after a restore from this version's format, so you can skip the write. A save opens in every later version, and tests/saves/ has samples that check this. This version writes format 3. Each entry that a shuffled lap has skipped or removed adds about 4 bytes.
 
 `restore` takes any bytes, and fails with a `BadSave`:
 
@@ -163,7 +163,7 @@ By examples, by random sessions that mix every call, and by laps of a million en
 - That within that rule, it recognizes as many old items as it can, and takes as few as it can to have moved, up to 100. Also which of two equal ones it picks.
 - That an `update_source` that only adds items reorders no row of a lap that follows the source. For other laps, and for `insert_source`, that follows from what's proved.
 - Whether a new entry joins an unshuffled lap with a dragged or removed row, and that it then goes beside its nearest waiting neighbor that wasn't dragged.
-- Where an unshuffled lap carries on once the entry that playback is on has been removed, or once Previous has gone back to a removed one, beyond what's said above.
+- Where an unshuffled lap carries on once the entry that playback is on has been removed, or once Previous has gone back to a removed one, beyond what's said above. That includes leaving out an entry that was added behind playback.
 - That a shuffled lap knows which entries it skipped or removed and which it played, through edits, Previous, trimming and saves, so that `bring_up` never has it play one twice.
 - That an entry that's brought up counts as dragged in later edits, and that the one that's refused is the latest source entry to play.
 - Going back over several choices in a row, on through a restored lap, or from a choice whose own lap had a drag or a removal.

@@ -435,8 +435,7 @@ pub fn PlayQueue.switch_source(edit self, items: [Item]) {
   claim @source.playing_id() is none and @source.has_restarted()
   claim if not @is_shuffled() { identical(@source.rest_of_lap(), @source.entries) }
 
-  @source.absorb(@maker.make_all(items))
-  @source.restart(@source.order.next())
+  @source.switch_to(@maker.make_all(items))
 }
 
 // Forgets all but the last `count` entries of the history, which otherwise grows with every play.

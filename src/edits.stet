@@ -7,7 +7,8 @@ pub fn Source.absorb(edit self, take entries: List<Entry<Item>>) {
   proved require entries.all_distinct(each => each.id)
 
   claim identical(@entries, old entries) and @has_absorbed_edit(old self)
-  claim if every id in @id_list() { not (old self).id_list().has(id) } { @place == :before(0) }
+  claim if every id in @id_list() { not (old self).id_list().has(id) } { @place.following() == 0 }
+  claim (@place is :start) == (old @place is :start)
 
   old_position_of = positions_by_id(@entries)
   came_from = entries.map(each => old_position_of.get(each.id))
@@ -21,6 +22,8 @@ pub fn Source.absorb(edit self, take entries: List<Entry<Item>>) {
 
   place: Place = if @place is :on(was) and moved_to[was] is some(position) {
     :on(position)
+  } else if @place is :start {
+    :start
   } else {
     :before(closest_gap(came_from, @place.following()))
   }

@@ -11,7 +11,7 @@ const magic = "PlyQ"
 const header_size = 16
 const checksum_size = 4
 
-pub const latest_format: u32 = 2
+pub const latest_format: u32 = 3
 
 // Why a save can't be restored.
 pub type BadSave = damaged | newer_format(Int) | wrong_items
@@ -47,10 +47,16 @@ pub fn unwrap(save: [u8]) -> [u8] fails BadSave {
   }
 
   if not is_intact(save) { fail :damaged }
-  format = save.load_le32(4)
+  format = format_of(save)
   if format > latest_format { fail :newer_format(format) }
   if format == 0 { fail :damaged }
   save[header_size..save.size - checksum_size]
+}
+
+pub fn format_of(save: [u8]) -> u32 {
+  require save.size >= header_size
+
+  save.load_le32(4)
 }
 
 // The size catches any bytes that were cut off or added, and the checksum any one that was changed.

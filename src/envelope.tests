@@ -15,7 +15,7 @@ test "a save that's cut short, added to or changed is damaged" (contents: List<u
 }
 
 test "an intact save in a later format is newer" {
-  expect unwrap(wrap("anything", format: 3)) fails :newer_format(3)
+  expect unwrap(wrap("anything", format: 4)) fails :newer_format(4)
 }
 
 test "there never was a format 0" { expect unwrap(wrap("anything", format: 0)) fails :damaged }

@@ -33,7 +33,7 @@ fn Source.record_step(edit self, taken: Size, ends_lap: Bool, is_choice: Bool = 
   step = Step {
     on: @place.position().map(position => @entries[position].id),
     following: @entries.get(@place.following())?.id,
-    was_at_start: @place == :before(0),
+    was_at_start: @place is :start,
     taken: List.filled_by(taken, row => @entries[@waiting[row]].id),
     ended: if ends_lap {
       @ids().max().map(newest => EndedLap { order: @order, newest, missed: @missed })
@@ -93,8 +93,11 @@ pub fn Source.rewind(edit self) {
 // Returns where this lap carries on, for a step from before it began. Unshuffled, and with no entry
 // to be on, that has to come before all that's left to play, wherever edits have put it.
 fn Source.place_to_carry_on(self, place: Place?, taken: [Size]) -> Place {
+  // Going back through an earlier list's plays leaves this one unplayed.
+  if place is none and @place is :start { return :start }
+
   there = place else :before(@place.position() else @place.following())
-  if @order.is_shuffled() or there is :on(_) { return there }
+  if @order.is_shuffled() or there is not :before(_) { return there }
   gap = min(there.first_ahead(taken), there.first_ahead(@waiting.into_list()))
   :before(min(gap, @place.position() else gap))
 }
@@ -217,7 +220,7 @@ pub fn Source.keep_last_steps(edit self, count: Size) {
 
 // Returns where playback was before this step, or none if the entries around it have gone.
 fn Step.place_before(self, position_of: Map<Id, Size>) -> Place? {
-  if @was_at_start { return :before(0) }
+  if @was_at_start { return :start }
   if @on is some(id) and position_of.get(id) is some(position) { return :on(position) }
   :before(try position_of.get(try @following))
 }
@@ -252,7 +255,7 @@ spec fn Step.leads_back_to<Item: Owned + Copy>(
 ) -> Bool {
   @on == before.playing_id()
     and @following == before.id_list().get(before.place.following())
-    and @was_at_start == (before.place == :before(0))
+    and @was_at_start == (before.place is :start)
     and 0 <= taken <= before.waiting.size
     and @taken == before.waiting_ids()[..taken]
     and match @ended {
@@ -360,7 +363,7 @@ spec fn Source.has_kept_turn(self, position: Size) -> Bool {
 // A listed lap may carry on earlier, but only at an entry that the step took or that was waiting.
 // If the step's lap was abandoned, any unshuffled lap may, and also at the entry that was playing.
 spec fn Source.is_in_gap_of(self, step: Step, before: Source<Item>) -> Bool {
-  if step.was_at_start { return @place == :before(0) }
+  if step.was_at_start { return @place is :start }
   is_abandoned = before.steps_since_restart == 0
   if is_abandoned and not @order.is_shuffled() and before.owes_turn(step, @place.following()) {
     return true

@@ -71,7 +71,12 @@ fn SavedSource.forget_spent_drags(edit self, ids: [Id]) {
 
 pub fn SavedSource.step_count(self) -> Size { @steps.size }
 
-pub fn SavedSource.is_at_start(self) -> Bool { @place == :before(0) }
+pub fn SavedSource.is_at_start(self) -> Bool { @place is :start }
+
+// Before format 3, the start of the list was saved as the gap before its first entry.
+pub fn SavedSource.take_first_gap_as_start(edit self) {
+  if @place == :before(0) { @place = :start }
+}
 
 // Returns none if the source would break a rule. `plays` are the source entries that the history
 // has, and then the current one.
@@ -135,6 +140,7 @@ fn SavedStep.restore(take self) -> Step? {
 // Whether the lap fits a list of this size, and gives no entry two turns.
 fn SavedSource.has_sound_lap(self, size: Size) -> Bool {
   is_in_list = match @place {
+    :start => true
     :on(position) => position < size and not @waiting.has(position)
     :before(position) => position <= size
   }

@@ -47,7 +47,8 @@ pub fn PlayQueue.restore<Item: Bytes<Anywhere> + Owned + Copy>(save: [u8]) -> Pl
   claim if not envelope.is_sealed(save) { fails :damaged }
   claim if succeeds { result.has_sound_entries() }
 
-  saved = bytes.try_decode<SavedQueue>(envelope.unwrap(save)) else fail :damaged
+  var saved = bytes.try_decode<SavedQueue>(envelope.unwrap(save)) else fail :damaged
+  if envelope.format_of(save) < 3 { saved.source.take_first_gap_as_start() }
 
   // Empty lists of different kinds aren't all encoded alike, but none has a wrong item.
   items = if saved.entries.size() == 0 {

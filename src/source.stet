@@ -9,19 +9,21 @@ import ./entry { Entry, Id, positions_by_id }
 import ./lap_order { Order, has_no_repeats, positions }
 
 // Playback is on the entry that it played last. If there isn't one, it's in the gap before a
-// position, which may be the end of the list.
-type Place = on(Size) | before(Size)
+// position, which may be the end of the list. Until an entry of the list has played, it's at the
+// start. Unlike the gap before the first entry, that stays ahead of whatever is added.
+type Place = start | on(Size) | before(Size)
 
 fn Place.position(self) -> Size? {
   match self {
     :on(position) => position
-    :before(_) => none
+    :start | :before(_) => none
   }
 }
 
 // Returns the position that comes next in the list's own order.
 fn Place.following(self) -> Size {
   match self {
+    :start => 0
     :on(position) => position + 1
     :before(position) => position
   }
@@ -35,6 +37,7 @@ fn Place.first_ahead(self, waiting: [Size]) -> Size {
 
 spec fn Place.is_within(self, size: Int) -> Bool {
   match self {
+    :start => true
     :on(position) => position < size
     :before(position) => position <= size
   }
@@ -47,7 +50,7 @@ pub type Source<Item: Owned + Copy> {
   // The entries that a shuffled lap has lost without playing them, by a skip, a removal or a drag
   // among the hand-queued items. The history can't say which they are, since it may be trimmed.
   missed: List<Id> = [],
-  place: Place = :before(0),
+  place: Place = :start,
   pub readonly order: Order = :listed,
   // One for each play that can be undone. A restart abandons the laps of the steps before it.
   steps: List<Step> = [],
@@ -83,9 +86,14 @@ pub type Source<Item: Owned + Copy> {
   }
 
   // Nothing else changes what Previous will undo.
-  claim every pub method except [play_row, play_position, restart, rewind, keep_last_steps] {
-    @has_steps_of(old self)
-  }
+  claim every pub method except [
+    play_row,
+    play_position,
+    restart,
+    switch_to,
+    rewind,
+    keep_last_steps,
+  ] { @has_steps_of(old self) }
 
 pub fn Source.new(take entries: List<Entry<Item>>) -> Source<Item> {
   proved require entries.all_distinct(each => each.id)
@@ -260,6 +268,18 @@ pub fn Source.restart(edit self, order: Order) {
 
   @steps_since_restart = 0
   @begin_lap(@place, order)
+}
+
+// Changes to a list that has none of this one's entries, and begins a lap from its start.
+pub fn Source.switch_to(edit self, take entries: List<Entry<Item>>) {
+  proved require entries.all_distinct(each => each.id)
+  proved require every each in entries { not @id_list().has(each.id) }
+
+  claim identical(@entries, old entries) and @place is :start and @has_restarted()
+
+  @absorb(entries)
+  @place = :start
+  @restart(@order.next())
 }
 
 // A shuffled lap begins with every other entry, and a listed one with the entries that follow.

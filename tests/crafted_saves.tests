@@ -6,7 +6,7 @@ import ../src/envelope
 import ./letters { Letters, playing, press_next }
 import ./sessions { are_distinct, lap_ids, source_ids }
 
-// Format 2, with none of its rules.
+// Format 3, with none of its rules.
 data Save is Bytes { entries: Ids, items: List<u8>, source: Source, next_id: Int, repeat: Repeat }
 
 data Ids { source: List<Int>, played: List<Play>, queued: List<Int> }
@@ -31,12 +31,12 @@ data Step {
 }
 
 data Lap { order: Order, newest: Int, missed: List<Int> = [] }
-type Place = on(Int) | before(Int)
+type Place = start | on(Int) | before(Int)
 type Order = listed | rearranged(dragged: Set<Int>) | shuffled(seed: u64)
 
 fn crafted(queue: Letters, tamper: fn(edit Save)) -> List<u8> {
   genuine = queue.save()
-  var save = bytes.try_decode<Save>(envelope.unwrap(genuine)) else panic("a save is in format 2")
+  var save = bytes.try_decode<Save>(envelope.unwrap(genuine)) else panic("a save is in format 3")
   tamper(edit save)
   envelope.wrap(bytes.encode(save))
 }
@@ -115,9 +115,12 @@ test "no entry waits twice, or while it's playing, or outside the source" {
 }
 
 test "playback is on the latest source entry to play" {
-  expect is_refused(listed(), (edit save) => { save.source.place = each(:on(1), :before(2)) })
+  expect is_refused(listed(), (edit save) => {
+    save.source.place = each(:start, :on(1), :before(2))
+  })
+
   expect is_refused(playing("abc", 0), (edit save) => {
-    save.source.place = each(:on(0), :before(1))
+    save.source.place = each(:on(0), :before(0), :before(1))
   })
 }
 
@@ -308,7 +311,7 @@ fn Save.alter(edit self, edit rng: random.Rng) {
     3 => @next_id += rng.below(3)
     4 => alter_list(edit @source.waiting, number, edit rng)
     5 => alter_list(edit @source.missed, number, edit rng)
-    6 => @source.place = if rng.chance(0.5) { :on(number) } else { :before(number) }
+    6 => @source.place = [Place.start, :on(number), :before(number)][rng.below(3)]
     7 => @source.order = random_order(number, edit rng)
     else => @source.steps_since_restart = rng.below(@source.steps.size + 1)
   }

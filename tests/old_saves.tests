@@ -11,6 +11,8 @@ const dragged_records: [u8] = embed "saves/1-dragged-records.save"
 const chosen_numbers: [u8] = embed "saves/1-chosen-numbers.save"
 const missed_texts: [u8] = embed "saves/2-missed-texts.save"
 const chosen_texts: [u8] = embed "saves/2-chosen-texts.save"
+const unplayed_texts: [u8] = embed "saves/2-unplayed-texts.save"
+const removed_texts: [u8] = embed "saves/3-removed-texts.save"
 
 data Song is Bytes { title: Text, length: Duration }
 
@@ -102,6 +104,30 @@ test "format 2: that save is damaged if it says that the lap missed one entry tw
   altered[112] = 5
   altered.put_le32(crc.crc32(0, altered))
   expect PlayQueue<Text>.restore(altered) fails :damaged
+}
+
+test "format 2: texts, with Q queued and nothing played, are at the start of the list" {
+  var queue = PlayQueue<Text>.restore(unplayed_texts)
+  queue.next()
+  expect after_insert_behind(queue) == "X:4 a:0 b:1 c:2"
+}
+
+test "format 3: texts, with the first entry playing and removed, aren't at the start" {
+  var queue = PlayQueue<Text>.restore(removed_texts)
+  expect queue.current()?.item == "a" and after_insert_behind(queue) == "b:1 c:2"
+
+  // Before that, Q played while no entry of the list had.
+  queue.insert_source(0, ["Y"])
+  queue.previous()
+  expect queue.current()?.item == "Q" and listed(queue.upcoming(9), text => text) == "Y:4 b:1 c:2"
+}
+
+// Lists the upcoming rows after Next, an insert at the start of the source, and Previous.
+fn after_insert_behind(take queue: PlayQueue<Text>) -> Text {
+  queue.next()
+  queue.insert_source(0, ["X"])
+  queue.previous()
+  listed(queue.upcoming(9), text => text)
 }
 
 // Lists the top row that bringing up each entry would give, if it's not refused.

@@ -165,7 +165,7 @@ test "a save with no items opens as any kind" {
 }
 
 test "an intact save that's marked with the next format is newer, whatever its items" {
-  save = envelope.wrap(envelope.unwrap(save_of_texts()), format: 3)
-  expect PlayQueue<Text>.restore(save) fails :newer_format(3)
-  expect PlayQueue<Int>.restore(save) fails :newer_format(3)
+  save = envelope.wrap(envelope.unwrap(save_of_texts()), format: 4)
+  expect PlayQueue<Text>.restore(save) fails :newer_format(4)
+  expect PlayQueue<Int>.restore(save) fails :newer_format(4)
 }
