@@ -47,7 +47,7 @@ Previous from an entry that `play_source` chose brings back the lap that the cho
 
 `bring_up` drags an entry's row in this lap to the top, so ahead of a hand-queued item it becomes hand-queued too, with a new id. An entry that has no row, because it's behind playback or was skipped or removed, gets one. But a shuffled lap plays each entry only once, so if the entry has already played there, its item is queued by hand instead. If the entry is already the top row of the upcoming list, even as the first of the next lap, nothing changes. The latest source entry to play is refused, with `:latest_to_play(position)`.
 
-A bad row or position fails with a `Refusal`. Source edits, shuffling, choosing and Previous take time in proportion to the source: measured, about a millisecond for 10,000 entries, and a tenth or two of a second for a million. `update_source` of a wholly reordered million takes about a second, or two if it's nearly all repeats. `bring_up` searches the lap, which takes about two milliseconds for a million. If no row is left in a shuffled lap under repeat-all, it works out the next lap as `upcoming` does, in about a tenth of a second.
+A bad row or position fails with a `Refusal`. Source edits, shuffling, choosing and Previous take time in proportion to the source: measured, about a millisecond for 10,000 entries, and a tenth or two of a second for a million. `update_source` of a wholly reordered million takes about a second, or two if it's nearly all repeats. `bring_up` searches the lap, which takes about two milliseconds for a million. If no row is left in a shuffled lap under repeat-all, it works out the next lap as `upcoming` does, in under a tenth of a second.
 
 ## Updating a list with repeats
 `update_source` sees only items, so it can't always tell the copies of one apart. It goes by *landmarks*, which are the items that are in each version exactly once. If there are landmarks, and they all keep their order:

@@ -10,7 +10,7 @@ import ./lap_order { Order, has_no_repeats, positions }
 
 // Playback is on the entry that it played last. If there isn't one, it's in the gap before a
 // position, which may be the end of the list. Until an entry of the list has played, it's at the
-// start. Unlike the gap before the first entry, that stays ahead of whatever is added.
+// start. Previous finds a gap by the entry that followed it, but the start is ahead of any entry.
 type Place = start | on(Size) | before(Size)
 
 fn Place.position(self) -> Size? {
