@@ -1,5 +1,5 @@
 import playqueue { PlayQueue, Repeat }
-import ./letters { Letters, picture, playing, press_next, spelled }
+import ./helpers/letters { Letters, picture, playing, press_next, spelled }
 
 // Whether the top row is the source's own entry at this position, with its id.
 fn is_on_top(queue: Letters, position: Int) -> Bool {

@@ -1,7 +1,7 @@
 // Where Previous leaves an unshuffled lap that follows the source, against plain lists.
 import random
-import ./letters { Letters, playing }
-import ./sessions { lap_ids, source_ids }
+import ./helpers/letters { Letters, lap_ids, playing, source_ids }
+import ./helpers/random_calls { edit_source }
 
 // A play of an entry of the current list, which took these rows from the lap, itself last.
 type Play { taken: List<Int> }
@@ -17,7 +17,7 @@ test "Previous carries on where the listener was, however the list has been edit
         plays.push(Play { taken })
       }
       3..=5 => check_previous(edit queue, edit plays)
-      6..=9 => if sessions.edit_source(edit queue, edit rng) is :switch { plays.clear() }
+      6..=9 => if edit_source(edit queue, edit rng) is :switch { plays.clear() }
       else => change_no_row(edit queue, edit rng)
     }
   }

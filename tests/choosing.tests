@@ -1,6 +1,6 @@
 // Going back from a chosen source entry.
 import playqueue { PlayQueue }
-import ./letters { Letters, picture, playing, sorted, spelled }
+import ./helpers/letters { Letters, picture, playing, sorted, spelled }
 
 test "Previous undoes a stray tap late in a shuffled lap" (seed: u64, first: u8, second: u8) {
   var queue = PlayQueue<Int>.new(List.filled_by(50, item => item))

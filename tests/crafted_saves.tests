@@ -3,8 +3,10 @@ import bytes { Bytes }
 import playqueue { Entry, Origin, Repeat }
 import random
 import ../src/envelope
-import ./letters { Letters, playing, press_next }
-import ./sessions { are_distinct, lap_ids, source_ids }
+import ./helpers/checks { are_distinct, check_choices_undo, check_same, check_upcoming_plays }
+import ./helpers/letters { Letters, lap_ids, playing, press_next, source_ids }
+import ./helpers/listener { random_session }
+import ./helpers/random_calls { disturb_lap, edit_source }
 
 // Format 3, with none of its rules.
 data Save is Bytes { entries: Ids, items: List<u8>, source: Source, next_id: Int, repeat: Repeat }
@@ -199,7 +201,7 @@ test "a list that claims to be huge is refused before room is made for it" {
 
 test "whatever is restored from altered bytes keeps the rules" (seed: u64) {
   var rng = random.new(seed)
-  genuine = sessions.random_session(edit rng).save()
+  genuine = random_session(edit rng).save()
   for _ in 0..100 {
     // Small numbers are the likeliest to pass for an id or a position.
     var contents = copy envelope.unwrap(genuine)
@@ -208,9 +210,9 @@ test "whatever is restored from altered bytes keeps the rules" (seed: u64) {
     }
 
     var queue = Letters.restore(envelope.wrap(contents)) catch _ { continue }
-    sessions.check_choices_undo(queue, edit rng)
+    check_choices_undo(queue, edit rng)
     loop {
-      if rng.below(4) == 0 { _ = sessions.edit_source(edit queue, edit rng) }
+      if rng.below(4) == 0 { _ = edit_source(edit queue, edit rng) }
       check_rules(queue)
       history = copy queue.history()
       was_shuffled = queue.is_shuffled()
@@ -222,8 +224,8 @@ test "whatever is restored from altered bytes keeps the rules" (seed: u64) {
 }
 
 fn check_rules(queue: Letters) {
-  sessions.check_upcoming_plays(queue)
-  sessions.check_same(Letters.restore(queue.save()), queue)
+  check_upcoming_plays(queue)
+  check_same(Letters.restore(queue.save()), queue)
 
   var played = copy queue.history()
   if queue.current() is some(entry) { played.push(entry) }
@@ -235,7 +237,7 @@ fn check_rules(queue: Letters) {
   for position in 0..queue.source_entries().size {
     var brought = copy queue
     brought.bring_up(position) catch :latest_to_play(_) { continue }
-    sessions.check_same(Letters.restore(brought.save()), brought)
+    check_same(Letters.restore(brought.save()), brought)
   }
 
   var trial = copy queue
@@ -282,12 +284,12 @@ fn check_saves_open(queue: Letters, edit rng: random.Rng) {
 fn call_anything(edit queue: Letters, edit rng: random.Rng) {
   position = rng.below(queue.source_entries().size + 1)
   match rng.below(20) {
-    0..=5 => sessions.disturb_lap(edit queue, edit rng)
+    0..=5 => disturb_lap(edit queue, edit rng)
     6..=8 => queue.next()
     9 | 10 => queue.previous()
     11 | 12 => queue.play_source(position) catch :no_such_position(_) {}
     13 => queue.bring_up(position) catch :no_such_position(_) | :latest_to_play(_) {}
-    14 | 15 => _ = sessions.edit_source(edit queue, edit rng)
+    14 | 15 => _ = edit_source(edit queue, edit rng)
     16 => queue.add_to_queue('Q')
     17 => queue.set_repeat(if queue.repeat is :all { :off } else { :all })
     18 => if rng.chance(0.5) { queue.shuffle(rng.next()) } else { queue.unshuffle() }

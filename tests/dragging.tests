@@ -1,5 +1,5 @@
 import playqueue { Refusal }
-import ./letters { Letters, picture, playing, press_next, spelled }
+import ./helpers/letters { Letters, picture, playing, press_next, spelled }
 
 // Its picture is "[a]XYbcd".
 fn mixed() -> Letters {

@@ -1,6 +1,6 @@
 import playqueue { PlayQueue }
 import random
-import ./letters { current, picture, playing, press_next, sorted, spelled }
+import ./helpers/letters { current, picture, playing, press_next, sorted, spelled }
 
 test "an entry that's inserted ahead plays in this lap, and one that's behind waits for the next" {
   var queue = playing("abc", 2)

@@ -2,8 +2,7 @@
 // exactly once.
 import playqueue { PlayQueue }
 import random
-import ./letters { Letters, picture, playing, press_next, spelled }
-import ./sessions { lap_ids, source_ids }
+import ./helpers/letters { Letters, lap_ids, picture, playing, press_next, source_ids, spelled }
 
 fn update(edit queue: Letters, version: Str) { queue.update_source(version.char_list()) }
 

@@ -1,6 +1,6 @@
 // Saves that leave out the older history.
 import playqueue { PlayQueue }
-import ./letters { Letters, picture, playing, press_next }
+import ./helpers/letters { Letters, picture, playing, press_next }
 
 test "a limit trims the save's history, and not the live one" {
   live = playing("abcdef", 5)

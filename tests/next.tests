@@ -1,4 +1,4 @@
-import ./letters { picture, playing, spelled }
+import ./helpers/letters { picture, playing, spelled }
 
 test "Next walks through the source, and stays on its last entry" {
   var queue = playing("abc", 0)

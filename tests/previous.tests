@@ -1,4 +1,4 @@
-import ./letters { Letters, current, picture, playing, press_next, sorted, spelled }
+import ./helpers/letters { Letters, current, picture, playing, press_next, sorted, spelled }
 
 test "Previous goes back through what played, and stops at the first" {
   var queue = playing("abc")

@@ -1,4 +1,4 @@
-import ./letters { picture, playing, press_next, spelled }
+import ./helpers/letters { picture, playing, press_next, spelled }
 
 test "hand-queued items play first, and the source then carries on" {
   var queue = playing("abc")

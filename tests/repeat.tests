@@ -1,4 +1,4 @@
-import ./letters { picture, playing, press_next }
+import ./helpers/letters { picture, playing, press_next }
 
 test "repeat-all lists and plays lap after lap, without the hand-queued items" {
   var queue = playing("abc", 2)

@@ -2,7 +2,7 @@
 import bytes { Anywhere, Bytes }
 import playqueue { PlayQueue }
 import ../src/envelope
-import ./letters { picture, playing }
+import ./helpers/letters { picture, playing }
 
 data Song is Bytes { title: Text, length: Duration }
 

@@ -1,4 +1,4 @@
-import ./letters { current, picture, playing, press_next, sorted, spelled }
+import ./helpers/letters { current, picture, playing, press_next, sorted, spelled }
 
 test "every shuffled lap plays each entry once, as it was listed" (seed: u64) {
   source = each("a", "ab", "aab", "aabbbcde")

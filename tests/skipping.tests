@@ -1,4 +1,4 @@
-import ./letters { current, picture, playing, press_next, sorted }
+import ./helpers/letters { current, picture, playing, press_next, sorted }
 
 test "skipped entries aren't in the history" {
   var queue = playing("abcde")

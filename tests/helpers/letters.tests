@@ -32,3 +32,12 @@ pub fn picture(queue: Letters, rows: Size = 8) -> Text {
 pub fn sorted(letters: Str) -> Text {
   letters.char_list().sorted().map(letter => "{letter}").join("")
 }
+
+pub fn items(entries: [Entry<Char>]) -> List<Char> { entries.map(entry => entry.item) }
+
+pub fn source_ids(queue: Letters) -> List<Int> { queue.source_entries().map(entry => entry.id) }
+
+// Returns the source entries that this lap has yet to play.
+pub fn lap_ids(queue: Letters) -> List<Int> {
+  queue.upcoming(queue.remaining()).filter(entry => entry.origin is :source).map(entry => entry.id)
+}
