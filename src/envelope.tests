@@ -15,7 +15,8 @@ test "a save that's cut short, added to or changed is damaged" (contents: List<u
 }
 
 test "an intact save in a later format is newer" {
-  expect unwrap(wrap("anything", format: 4)) fails :newer_format(4)
+  next_format = latest_format + 1
+  expect unwrap(wrap("anything", next_format)) fails :newer_format(number) and number == next_format
 }
 
 test "there never was a format 0" { expect unwrap(wrap("anything", format: 0)) fails :damaged }

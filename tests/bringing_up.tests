@@ -1,5 +1,6 @@
 import playqueue { PlayQueue, Repeat }
 import ./helpers/letters { Letters, picture, playing, press_next, spelled }
+import ./helpers/saves { restored }
 
 // Whether the top row is the source's own entry at this position, with its id.
 fn is_on_top(queue: Letters, position: Int) -> Bool {
@@ -150,7 +151,7 @@ test "an entry that has played in this shuffled lap is queued by hand instead" (
   press_next(edit queue, 3)
   played = queue.history()[each(0..3)]
   queue.trim_history(each(0, 9))
-  if each(false, true) { queue = Letters.restore(queue.save()) }
+  if each(false, true) { queue = restored(queue) }
 
   var by_hand = copy queue
   by_hand.play_next(played.item)
@@ -170,16 +171,16 @@ test "an entry that a shuffled lap missed gets its own row back, but plays only 
   queue.trim_history(each(0, 9))
   has_detour = each(false, true)
   if has_detour { queue.play_source(missed.id) }
-  queue = Letters.restore(queue.save())
+  queue = restored(queue)
   if has_detour { queue.previous() }
 
   rows = queue.upcoming(queue.remaining())
   queue.bring_up(missed.id)
-  queue = Letters.restore(queue.save())
+  queue = restored(queue)
   expect queue.upcoming(queue.remaining()) == [missed] + rows
 
   press_next(edit queue, 2)
-  queue = Letters.restore(queue.save())
+  queue = restored(queue)
   queue.bring_up(missed.id)
   expect queue.upcoming(1)[0].origin == :queued
 }

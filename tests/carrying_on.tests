@@ -2,6 +2,7 @@
 import random
 import ./helpers/letters { Letters, lap_ids, playing, source_ids }
 import ./helpers/random_calls { edit_source }
+import ./helpers/saves { restored }
 
 // A play of an entry of the current list, which took these rows from the lap, itself last.
 type Play { taken: List<Int> }
@@ -52,6 +53,6 @@ fn change_no_row(edit queue: Letters, edit rng: random.Rng) {
       queue.shuffle(rng.next())
       queue.unshuffle()
     }
-    else => queue = Letters.restore(queue.save(max_history: rng.below(6)))
+    else => queue = restored(queue, max_history: rng.below(6))
   }
 }

@@ -1,6 +1,6 @@
 // Going back from a chosen source entry.
 import playqueue { PlayQueue }
-import ./helpers/letters { Letters, picture, playing, sorted, spelled }
+import ./helpers/letters { Letters, chosen_after_drag, picture, playing, sorted, spelled }
 
 test "Previous undoes a stray tap late in a shuffled lap" (seed: u64, first: u8, second: u8) {
   var queue = PlayQueue<Int>.new(List.filled_by(50, item => item))
@@ -23,15 +23,6 @@ test "Previous undoes a stray tap late in a shuffled lap" (seed: u64, first: u8,
 
   queue.previous()
   expect queue.upcoming(121) == [fortieth] + listed
-}
-
-// Its picture was "a[f]bcde" until a was chosen.
-fn chosen_after_drag() -> Letters {
-  var queue = playing("abcdef")
-  queue.drag(4, 0)
-  queue.next()
-  queue.play_source(0)
-  queue
 }
 
 test "Previous brings back the dragged lap that a choice ended, and goes back through it" {

@@ -7,6 +7,7 @@ import ./helpers/checks { are_distinct, check_choices_undo, check_same, check_up
 import ./helpers/letters { Letters, lap_ids, playing, press_next, source_ids }
 import ./helpers/listener { random_session }
 import ./helpers/random_calls { disturb_lap, edit_source }
+import ./helpers/saves { restored }
 
 // Format 3, with none of its rules.
 data Save is Bytes { entries: Ids, items: List<u8>, source: Source, next_id: Int, repeat: Repeat }
@@ -50,7 +51,7 @@ fn is_refused(queue: Letters, tamper: fn(edit Save)) -> Bool {
 }
 
 // Has played a, Q, b and c, and has R queued. The ids are 0 to 5 for a to f, 6 for Q and 7 for R.
-fn listed() -> Letters {
+fn unshuffled() -> Letters {
   var queue = playing("abcdef")
   queue.add_to_queue('Q')
   press_next(edit queue, 3)
@@ -74,26 +75,26 @@ fn chosen(choices: Size) -> Letters {
 }
 
 test "a save that isn't tampered with comes through unchanged" {
-  queue = [listed(), shuffled(8), chosen(11)][each(0..3)]
+  queue = [unshuffled(), shuffled(8), chosen(11)][each(0..3)]
   expect crafted(queue, (edit _save) => {}) == queue.save()
   expect not is_refused(queue, (edit _save) => {})
 }
 
 test "every entry has one item and an id of its own" {
   letters = each("abcdefaQbcR", "abcdefaQbc", "abcdefaQbcRR", "abcdefaQXcR")
-  expect is_refused(listed(), (edit save) => { save.items = bytes.encode(letters.char_list()) })
+  expect is_refused(unshuffled(), (edit save) => { save.items = bytes.encode(letters.char_list()) })
     == (letters != "abcdefaQbcR")
-  expect is_refused(listed(), (edit save) => { save.entries.queued = [] })
-  expect is_refused(listed(), (edit save) => { save.entries.source[5] = 4 })
-  expect is_refused(listed(), (edit save) => { save.entries.queued = [each(0, 6, -1)] })
+  expect is_refused(unshuffled(), (edit save) => { save.entries.queued = [] })
+  expect is_refused(unshuffled(), (edit save) => { save.entries.source[5] = 4 })
+  expect is_refused(unshuffled(), (edit save) => { save.entries.queued = [each(0, 6, -1)] })
 }
 
 test "no id will be given out again, and they won't run out" {
-  expect is_refused(listed(), (edit save) => { save.next_id = each(7, Int.max_value()) })
+  expect is_refused(unshuffled(), (edit save) => { save.next_id = each(7, Int.max_value()) })
   expect is_refused(playing("", 0), (edit save) => { save.next_id = -1 })
-  expect is_refused(listed(), (edit save) => { save.source.steps[0].following = 8 })
-  expect is_refused(listed(), (edit save) => save.source.steps[0].taken.insert(0, 8))
-  expect is_refused(listed(), (edit save) => { save.source.order = :rearranged(Set.of([8])) })
+  expect is_refused(unshuffled(), (edit save) => { save.source.steps[0].following = 8 })
+  expect is_refused(unshuffled(), (edit save) => save.source.steps[0].taken.insert(0, 8))
+  expect is_refused(unshuffled(), (edit save) => { save.source.order = :rearranged(Set.of([8])) })
   expect is_refused(chosen(1), (edit save) => {
     save.source.steps[0].ended = Lap { order: :listed, newest: 6 }
   })
@@ -104,7 +105,7 @@ test "no id will be given out again, and they won't run out" {
 }
 
 test "a hand-queued entry plays once" {
-  expect is_refused(listed(), (edit save) => {
+  expect is_refused(unshuffled(), (edit save) => {
     save.entries.played.push(Play { id: each(0, 5, 6, 7, 8), origin: :queued })
     save.items = bytes.encode("abcdefaQbcQR".char_list())
   })
@@ -112,12 +113,12 @@ test "a hand-queued entry plays once" {
 
 test "no entry waits twice, or while it's playing, or outside the source" {
   expect is_refused(shuffled(0), (edit save) => save.source.waiting.push(each(-1, 0, 1, 6)))
-  expect is_refused(listed(), (edit save) => { save.source.waiting = [5, 4, 3] })
-  expect is_refused(listed(), (edit save) => { save.source.place = each(:on(6), :before(7)) })
+  expect is_refused(unshuffled(), (edit save) => { save.source.waiting = [5, 4, 3] })
+  expect is_refused(unshuffled(), (edit save) => { save.source.place = each(:on(6), :before(7)) })
 }
 
 test "playback is on the latest source entry to play" {
-  expect is_refused(listed(), (edit save) => {
+  expect is_refused(unshuffled(), (edit save) => {
     save.source.place = each(:start, :on(1), :before(2))
   })
 
@@ -127,17 +128,17 @@ test "playback is on the latest source entry to play" {
 }
 
 test "Previous can go back through all of the history" {
-  expect is_refused(listed(), (edit save) => save.source.steps.insert(0, save.source.steps[0]))
-  expect is_refused(listed(), (edit save) => {
+  expect is_refused(unshuffled(), (edit save) => save.source.steps.insert(0, save.source.steps[0]))
+  expect is_refused(unshuffled(), (edit save) => {
     save.source.steps.remove(0)
     save.source.steps_since_restart = 1
   })
 
-  expect is_refused(listed(), (edit save) => { save.source.steps_since_restart = each(-1, 3) })
-  expect is_refused(listed(), (edit save) => { save.source.steps[1].on = each(none, some(4)) })
-  expect is_refused(listed(), (edit save) => { save.source.steps[1].was_at_start = true })
-  expect is_refused(listed(), (edit save) => { save.source.steps[1].taken = [4] })
-  expect is_refused(listed(), (edit save) => save.source.steps[1].taken.insert(0, each(1, 2)))
+  expect is_refused(unshuffled(), (edit save) => { save.source.steps_since_restart = each(-1, 3) })
+  expect is_refused(unshuffled(), (edit save) => { save.source.steps[1].on = each(none, some(4)) })
+  expect is_refused(unshuffled(), (edit save) => { save.source.steps[1].was_at_start = true })
+  expect is_refused(unshuffled(), (edit save) => { save.source.steps[1].taken = [4] })
+  expect is_refused(unshuffled(), (edit save) => save.source.steps[1].taken.insert(0, each(1, 2)))
 }
 
 test "no entry gets a second turn in a shuffled lap, or in one that Previous reopens" {
@@ -156,7 +157,7 @@ test "no entry gets a second turn in a shuffled lap, or in one that Previous reo
 
 test "an entry that a shuffled lap missed is in the source, and hasn't played or got a row" {
   expect is_refused(shuffled(3), (edit save) => { save.source.missed = [each(-1..7)] })
-  expect is_refused(listed(), (edit save) => { save.source.missed = [4] })
+  expect is_refused(unshuffled(), (edit save) => { save.source.missed = [4] })
   expect is_refused(chosen(1), (edit save) => {
     save.source.steps[0].ended = Lap { order: :listed, newest: 5, missed: [4] }
   })
@@ -179,7 +180,7 @@ test "Previous can't turn shuffle on or off" {
 
 test "just the latest ten choices keep a lap" {
   expect is_refused(chosen(11), (edit save) => { save.source.steps[0].taken = [1] })
-  expect is_refused(listed(), (edit save) => { save.source.steps[0].is_choice = true })
+  expect is_refused(unshuffled(), (edit save) => { save.source.steps[0].is_choice = true })
   expect is_refused(chosen(11), (edit save) => {
     save.source.steps[0] = save.source.steps[1]
     save.source.steps_since_restart = 11
@@ -190,9 +191,10 @@ test "a list that claims to be huge is refused before room is made for it" {
   // These begin a list, a table of records and packed numbers, with 2^40 of each.
   starts: List<List<u8>> = [[125], [189], [235, 29]]
   huge = starts[each(0..3)] + [0, 0, 0, 0, 0, 1, 0]
-  expect Letters.restore(crafted(listed(), (edit save) => { save.items = huge })) fails :wrong_items
+  with_huge_items = crafted(unshuffled(), (edit save) => { save.items = huge })
+  expect Letters.restore(with_huge_items) fails :wrong_items
 
-  genuine = listed().save()
+  genuine = unshuffled().save()
   contents = envelope.unwrap(genuine)
   for at in 0..contents.size {
     expect Letters.restore(envelope.wrap(contents[..at] + huge)) fails _
@@ -225,7 +227,7 @@ test "whatever is restored from altered bytes keeps the rules" (seed: u64) {
 
 fn check_rules(queue: Letters) {
   check_upcoming_plays(queue)
-  check_same(Letters.restore(queue.save()), queue)
+  check_same(restored(queue), queue)
 
   var played = copy queue.history()
   if queue.current() is some(entry) { played.push(entry) }
@@ -237,7 +239,7 @@ fn check_rules(queue: Letters) {
   for position in 0..queue.source_entries().size {
     var brought = copy queue
     brought.bring_up(position) catch :latest_to_play(_) { continue }
-    check_same(Letters.restore(brought.save()), brought)
+    check_same(restored(brought), brought)
   }
 
   var trial = copy queue
@@ -276,8 +278,8 @@ test "whatever save opens, that queue's later saves open too" (seed: u64) {
 }
 
 fn check_saves_open(queue: Letters, edit rng: random.Rng) {
-  expect Letters.restore(queue.save()) succeeds
-  expect Letters.restore(queue.save(max_history: rng.below(4))) succeeds
+  expect restored(queue) succeeds
+  expect restored(queue, max_history: rng.below(4)) succeeds
 }
 
 // This favors the calls that leave something in a lap, or keep a lap for Previous.

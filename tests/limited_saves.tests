@@ -1,16 +1,17 @@
 // Saves that leave out the older history.
 import playqueue { PlayQueue }
 import ./helpers/letters { Letters, picture, playing, press_next }
+import ./helpers/saves { restored }
 
 test "a limit trims the save's history, and not the live one" {
   live = playing("abcdef", 5)
-  var queue = Letters.restore(live.save(max_history: 2))
+  var queue = restored(live, max_history: 2)
   expect picture(live) == "abcd[e]f"
   expect picture(queue) == "cd[e]f"
   expect queue.previous() and queue.previous() and not queue.previous()
   expect picture(queue) == "[c]def"
 
-  expect picture(Letters.restore(live.save(max_history: 0))) == "[e]f"
+  expect picture(restored(live, max_history: 0)) == "[e]f"
   expect live.save(max_history: each(4, 5, 1 << 56)) == live.save()
 }
 
@@ -68,7 +69,7 @@ test "a limited save keeps the drag of an entry that Previous can bring back" {
   var queue = playing("abcdef", 2)
   queue.drag(3, 0)
   queue.next()
-  queue = Letters.restore(queue.save(max_history: 1))
+  queue = restored(queue, max_history: 1)
   queue.previous()
   queue.insert_source(6, ['X'])
   expect picture(queue) == "[b]fcdeX"
@@ -78,7 +79,7 @@ test "bringing up an entry whose drag a save forgot gives the same bytes" {
   var live = playing("abcdef")
   for row in [4, 3] { live.drag(row, 0) }
   live.remove(1)
-  var queue = Letters.restore(live.save())
+  var queue = restored(live)
   live.bring_up(5)
   queue.bring_up(5)
   expect queue.save() == live.save()
@@ -94,7 +95,7 @@ test "a save keeps the drag of a removed row, if going back to before its lap ca
   // The tenth of these abandons the lap before the dragged one.
   for _ in 0..10 {
     queue.play_source(0)
-    queue = Letters.restore(queue.save())
+    queue = restored(queue)
   }
 
   while queue.previous() {}

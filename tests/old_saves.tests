@@ -5,6 +5,7 @@
 import bytes { Bytes }
 import crc
 import playqueue { Entry, PlayQueue }
+import ./helpers/saves { restored }
 
 const shuffled_texts: [u8] = embed "saves/1-shuffled-texts.save"
 const dragged_records: [u8] = embed "saves/1-dragged-records.save"
@@ -86,7 +87,7 @@ test "format 2: texts, with rows that a shuffled lap missed on each side of a ch
     ("b:1 c:2 f:5 d:3 e:4", "b:1 c:2 d:3 e:4 f:5"),
     ("c:2 e:4", "a*6 b:1 c:2 d:3 e:4"),
   ] {
-    expect listed(queue.upcoming(9), text => text) == rows and brought_up(queue) == tops
+    expect labels(queue.upcoming(9), text => text) == rows and brought_up(queue) == tops
     queue.previous()
   }
 }
@@ -94,8 +95,8 @@ test "format 2: texts, with rows that a shuffled lap missed on each side of a ch
 test "format 2: texts, with two rows removed from the shuffled lap that a choice ended" {
   var queue = PlayQueue<Text>.restore(chosen_texts)
   queue.previous()
-  queue = PlayQueue<Text>.restore(queue.save())
-  expect queue.current()?.item == "a" and listed(queue.upcoming(9), text => text) == "b:1 c:2 e:4"
+  queue = restored(queue)
+  expect queue.current()?.item == "a" and labels(queue.upcoming(9), text => text) == "b:1 c:2 e:4"
 }
 
 test "format 2: that save is damaged if it says that the lap missed one entry twice" {
@@ -119,7 +120,7 @@ test "format 3: texts, with the first entry playing and removed, aren't at the s
   // Before that, Q played while no entry of the list had.
   queue.insert_source(0, ["Y"])
   queue.previous()
-  expect queue.current()?.item == "Q" and listed(queue.upcoming(9), text => text) == "Y:4 b:1 c:2"
+  expect queue.current()?.item == "Q" and labels(queue.upcoming(9), text => text) == "Y:4 b:1 c:2"
 }
 
 // Lists the upcoming rows after Next, an insert at the start of the source, and Previous.
@@ -127,7 +128,7 @@ fn after_insert_behind(take queue: PlayQueue<Text>) -> Text {
   queue.next()
   queue.insert_source(0, ["X"])
   queue.previous()
-  listed(queue.upcoming(9), text => text)
+  labels(queue.upcoming(9), text => text)
 }
 
 // Lists the top row that bringing up each entry would give, if it's not refused.
@@ -139,7 +140,7 @@ fn brought_up(queue: PlayQueue<Text>) -> Text {
     tops.extend(trial.upcoming(1))
   }
 
-  listed(tops, text => text)
+  labels(tops, text => text)
 }
 
 // Lists the source, the history and the upcoming rows. It then appends an item, and lists what's
@@ -150,14 +151,14 @@ fn story<Item: Owned + Copy>(
   name: fn(Item) -> Text,
 ) -> Text {
   var lines: List<Text> = [
-    listed(queue.source_entries(), name),
-    listed(queue.history(), name),
-    listed(queue.upcoming(20), name),
+    labels(queue.source_entries(), name),
+    labels(queue.history(), name),
+    labels(queue.upcoming(20), name),
   ]
 
   queue.insert_source(queue.source_entries().size, [added])
   while queue.current() is some(current) {
-    lines.push("[{listed([current], name)}] {listed(queue.upcoming(9), name)}")
+    lines.push("[{labels([current], name)}] {labels(queue.upcoming(9), name)}")
     if not queue.previous() { break }
   }
 
@@ -165,7 +166,7 @@ fn story<Item: Owned + Copy>(
 }
 
 // Shows each item and its id, with a star between them if it was queued by hand.
-fn listed<Item: Owned + Copy>(entries: [Entry<Item>], name: fn(Item) -> Text) -> Text {
+fn labels<Item: Owned + Copy>(entries: [Entry<Item>], name: fn(Item) -> Text) -> Text {
   entries
     .map(entry => {
       mark = if entry.origin is :queued { "*" } else { ":" }

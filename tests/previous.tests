@@ -1,4 +1,5 @@
 import ./helpers/letters { Letters, current, picture, playing, press_next, sorted, spelled }
+import ./helpers/saves { restored }
 
 test "Previous goes back through what played, and stops at the first" {
   var queue = playing("abc")
@@ -191,10 +192,10 @@ test "going back to a removed first entry doesn't take in one that was added beh
   saved_at = each("never", "the removal", "Previous")
   var queue = playing("abcdef")
   queue.remove_source(0)
-  if saved_at == "the removal" { queue = Letters.restore(queue.save()) }
+  if saved_at == "the removal" { queue = restored(queue) }
   queue.next()
   queue.insert_source(0, ['X'])
-  if saved_at == "Previous" { queue = Letters.restore(queue.save()) }
+  if saved_at == "Previous" { queue = restored(queue) }
   queue.previous()
   expect picture(queue) == "[a]bcdef"
 }
@@ -209,7 +210,7 @@ test "going back to before any entry of the list had played takes in one that wa
     queue.switch_source("abc".char_list())
   }
 
-  if each(false, true) { queue = Letters.restore(queue.save()) }
+  if each(false, true) { queue = restored(queue) }
   queue.next()
   queue.insert_source(0, ['X'])
   queue.previous()

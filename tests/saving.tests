@@ -1,14 +1,11 @@
 // Saving a queue, and going on with the one that's restored.
-import bytes { Anywhere, Bytes }
+import bytes { Bytes }
 import playqueue { PlayQueue }
 import ../src/envelope
-import ./helpers/letters { picture, playing }
+import ./helpers/letters { chosen_after_drag, drag_and_choose, picture, playing }
+import ./helpers/saves { restored }
 
 data Song is Bytes { title: Text, length: Duration }
-
-fn reopened<Item: Bytes<Anywhere> + Owned + Copy>(queue: PlayQueue<Item>) -> PlayQueue<Item> {
-  PlayQueue<Item>.restore(queue.save())
-}
 
 test "a shuffled lap carries on where it was, and so do the later ones" (seed: u64) {
   var live = PlayQueue<Text>.new(List.filled_by(50, number => "song {number}"))
@@ -17,7 +14,7 @@ test "a shuffled lap carries on where it was, and so do the later ones" (seed: u
   for _ in 0..40 { live.next() }
   live.add_to_queue("Q")
 
-  var queue = reopened(live)
+  var queue = restored(live)
   expect queue.history().size == 39 and queue.history() == live.history()
   expect queue.current() == live.current()
   expect queue.remaining() == 11 and queue.upcoming(1)[0].item == "Q"
@@ -30,11 +27,7 @@ test "a shuffled lap carries on where it was, and so do the later ones" (seed: u
 }
 
 test "Previous brings back a dragged lap that a choice ended before the save" {
-  var queue = playing("abcdef")
-  queue.drag(4, 0)
-  queue.next()
-  queue.play_source(0)
-  queue = reopened(queue)
+  var queue = restored(chosen_after_drag())
   queue.previous()
   expect picture(queue) == "a[f]bcde"
   queue.previous()
@@ -50,7 +43,7 @@ test "a removed entry is still current, and a removed row's id isn't used again"
   live.remove(0)
   live.remove_source(1)
 
-  var queue = reopened(live)
+  var queue = restored(live)
   expect picture(queue) == "a[b]cdef"
   queue.add_to_queue('R')
   live.add_to_queue('R')
@@ -60,15 +53,15 @@ test "a removed entry is still current, and a removed row's id isn't used again"
 test "a list that changed while the player was closed is updated as usual" {
   var queue = playing("abcdef", 3)
   queue.add_to_queue('Q')
-  queue = reopened(queue)
+  queue = restored(queue)
   queue.update_source("aXcefY".char_list())
   expect picture(queue) == "ab[c]QefY"
 }
 
 test "a queue that's empty, or hasn't begun, reopens that way" {
-  expect picture(reopened(playing("", 0))) == "[]"
+  expect picture(restored(playing("", 0))) == "[]"
 
-  var queue = reopened(playing("abcdef", 0))
+  var queue = restored(playing("abcdef", 0))
   expect picture(queue) == "[]abcdef"
   queue.next()
   expect picture(queue) == "[a]bcdef"
@@ -77,19 +70,19 @@ test "a queue that's empty, or hasn't begun, reopens that way" {
 test "repeat-one is still on" {
   var queue = playing("abcdef", 2)
   queue.set_repeat(:one)
-  queue = reopened(queue)
+  queue = restored(queue)
   expect queue.finish()
   expect picture(queue) == "a[b]cdef"
 }
 
 test "any text can be an item" {
   queue = PlayQueue<Text>.new(["", "say \"hi\"\nagain", "é🎵", "é🎵"])
-  expect reopened(queue).source_entries() == queue.source_entries()
+  expect restored(queue).source_entries() == queue.source_entries()
 }
 
 test "any whole number can be an item" (items: List<Int>) {
   queue = PlayQueue<Int>.new(items)
-  expect reopened(queue).source_entries() == queue.source_entries()
+  expect restored(queue).source_entries() == queue.source_entries()
 }
 
 test "a caller's record can be an item" {
@@ -100,14 +93,14 @@ test "a caller's record can be an item" {
     Song { title: "Rain", length: 200s },
   ])
 
-  expect reopened(queue).source_entries() == queue.source_entries()
+  expect restored(queue).source_entries() == queue.source_entries()
 }
 
 test "a save is no smaller than the items that it restores, however often one has played" {
   var queue = PlayQueue<Text>.new(["x".repeat(1000)])
   queue.set_repeat(:all)
   for _ in 0..100 { queue.next() }
-  expect queue.save().size >= reopened(queue).history().sum(entry => entry.item.size)
+  expect queue.save().size >= restored(queue).history().sum(entry => entry.item.size)
 }
 
 // A stored function can't be saved.
@@ -122,10 +115,7 @@ test "a queue of items that can't be saved still plays" {
 
 fn save_of_texts() -> List<u8> {
   var queue = PlayQueue<Text>.new(["a", "b", "c", "d", "e", "f"])
-  queue.next()
-  queue.drag(4, 0)
-  queue.next()
-  queue.play_source(0)
+  drag_and_choose(edit queue)
   queue.save()
 }
 
@@ -165,7 +155,8 @@ test "a save with no items opens as any kind" {
 }
 
 test "an intact save that's marked with the next format is newer, whatever its items" {
-  save = envelope.wrap(envelope.unwrap(save_of_texts()), format: 4)
-  expect PlayQueue<Text>.restore(save) fails :newer_format(4)
-  expect PlayQueue<Int>.restore(save) fails :newer_format(4)
+  next_format = envelope.latest_format + 1
+  save = envelope.wrap(envelope.unwrap(save_of_texts()), next_format)
+  expect PlayQueue<Text>.restore(save) fails :newer_format(number) and number == next_format
+  expect PlayQueue<Int>.restore(save) fails :newer_format(number) and number == next_format
 }

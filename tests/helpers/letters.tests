@@ -10,6 +10,21 @@ pub fn playing(source: Str, presses: Size = 1) -> Letters {
   queue
 }
 
+// Its picture was "a[f]bcde" until a was chosen.
+pub fn chosen_after_drag() -> Letters {
+  var queue = playing("abcdef", 0)
+  drag_and_choose(edit queue)
+  queue
+}
+
+// Plays the first of six entries, drags the last to the top, plays that, and chooses the first.
+pub fn drag_and_choose<Item: Owned + Copy>(edit queue: PlayQueue<Item>) {
+  queue.next()
+  queue.drag(4, 0)
+  queue.next()
+  queue.play_source(0)
+}
+
 // Presses Next, and returns what played.
 pub fn press_next(edit queue: Letters, presses: Size) -> ignorable Text {
   var heard = ""
