@@ -1,8 +1,83 @@
-// Where new entries go in an unshuffled lap with dragged or removed rows, against plain lists.
-// Every item is a different number.
+// Edits of the source in an unshuffled lap with dragged or removed rows, and where new entries go.
 import playqueue { PlayQueue }
 import random
+import ./helpers/letters { picture, playing }
 
+test "a dragged lap keeps its order through edits" {
+  var queue = playing("abcde")
+  queue.drag(3, 0)
+  queue.insert_source(5, ['x'])
+  queue.insert_source(0, ['y'])
+  queue.move_source(2, 4)
+  expect picture(queue) == "[a]ebcdx"
+}
+
+test "in a dragged lap, a new entry goes beside a neighbor that wasn't dragged" {
+  (position, expected) = each(
+    (1, "a[b]fcde"),
+    (2, "a[b]fXcde"),
+    (3, "a[b]fcXde"),
+    (4, "a[b]fcdXe"),
+    (5, "a[b]fcdeX"),
+    (6, "a[b]fcdeX"),
+  )
+
+  var queue = playing("abcdef", 2)
+  queue.drag(3, 0)
+  queue.insert_source(position, ['X'])
+  expect picture(queue) == expected
+}
+
+test "new entries stay beside their neighbors through several edits" {
+  var queue = playing("abcdef", 2)
+  queue.drag(3, 0)
+  queue.insert_source(4, ['X'])
+  expect picture(queue) == "a[b]fcdXe"
+  queue.insert_source(7, ['Y'])
+  expect picture(queue) == "a[b]fcdXeY"
+  queue.insert_source(2, ['Z'])
+  expect picture(queue) == "a[b]fZcdXeY"
+}
+
+test "new entries don't follow a neighbor that was dragged to the end" {
+  var queue = playing("abcdef")
+  queue.drag(0, 4)
+  if each(false, true) {
+    queue.update_source("abXYcZdef".char_list())
+  } else {
+    queue.insert_source(2, ['X', 'Y'])
+    expect picture(queue) == "[a]XYcdefb"
+    queue.insert_source(5, ['Z'])
+  }
+
+  expect picture(queue) == "[a]XYcZdefb"
+}
+
+test "new entries go last if every waiting row was dragged" {
+  var queue = playing("abc")
+  queue.drag(0, 1)
+  queue.drag(0, 1)
+  queue.insert_source(each(1, 2, 3), ['X', 'Y'])
+  expect picture(queue) == "[a]bcXY"
+}
+
+test "while a dragged entry plays, a new one joins the lap if it follows any that's waiting" {
+  (position, expected) = each((2, "ab[f]cde"), (3, "ab[f]cXde"), (6, "ab[f]cdeX"))
+  var queue = playing("abcdef", 2)
+  queue.drag(3, 0)
+  queue.next()
+  queue.insert_source(position, ['X'])
+  expect picture(queue) == expected
+}
+
+test "a new entry just after the current one joins a lap whose first rows were removed" {
+  var queue = playing("abcde", 2)
+  queue.remove(0)
+  queue.insert_source(2, ['X'])
+  expect picture(queue) == "a[b]Xde"
+}
+
+// This checks against plain lists, in which every item is a different number.
 test "every new entry goes beside the nearest waiting one that wasn't dragged" (seed: u64) {
   var rng = random.new(seed), dragged = Set<Int>(), unused = 10
   var queue = PlayQueue<Int>.new(List.filled_by(unused, item => item))

@@ -1,10 +1,64 @@
-// Updates of a list with repeats. J is a jingle, and a landmark is an item that's in each version
-// exactly once.
+// Which entries `update_source` recognizes in a new version of the list. J is a jingle, and a
+// landmark is an item that's in each version exactly once.
 import playqueue { PlayQueue }
 import random
 import ./helpers/letters { Letters, lap_ids, picture, playing, press_next, source_ids, spelled }
 
 fn update(edit queue: Letters, version: Str) { queue.update_source(version.char_list()) }
+
+test "a new version of the list keeps the place, even among duplicates" {
+  (version, expected) = each(
+    ("abacad", "ab[a]cad"),
+    ("bacad", "ab[a]cad"),
+    ("abcad", "ab[a]cad"),
+    ("axabacd", "ab[a]cd"),
+    ("dabaxca", "ab[a]xca"),
+    ("", "ab[a]"),
+  )
+
+  var queue = playing("abacad", 3)
+  queue.update_source(version.char_list())
+  expect spelled(queue.source_entries()) == version
+  expect picture(queue) == expected
+}
+
+test "a new version that only adds items reorders no row, even among duplicates" (seed: u64) {
+  var queue = playing("abacabca", 2), rng = random.new(seed)
+  match each("listed", "in a gap", "dragged", "shuffled") {
+    "in a gap" => queue.remove_source(1)
+    "dragged" => queue.drag(4, 1)
+    "shuffled" => queue.shuffle(seed)
+    else => {}
+  }
+
+  before = queue.upcoming(queue.remaining())
+  var version = spelled(queue.source_entries()).char_list()
+  for _ in 0..rng.below(9) {
+    version.insert(rng.below(version.size + 1), "abc".char_list()[rng.below(3)])
+  }
+
+  queue.update_source(version)
+  expect queue.upcoming(queue.remaining()).filter(entry => before.has(entry)) == before
+}
+
+test "equal items that move together keep their order, so playback stays on the same one" {
+  (presses, expected) = each((1, "[a]ae"), (2, "a[a]e"))
+  var queue = playing("aabcde", presses)
+  before = copy queue.source_entries()
+  queue.update_source("bcdaae".char_list())
+  expect queue.source_entries() == before[2..5] + before[..2] + before[5..]
+  expect picture(queue) == expected
+}
+
+test "deleting much of a long list with repeats doesn't move playback" {
+  // Each song is in the list three times. The new version lacks a stretch of it and both its ends.
+  songs = List.filled_by(3000, position => position % 1000)
+  appended = songs[5..5 + each(0, 1)]
+  var queue = PlayQueue<Int>.new(songs)
+  queue.play_source(2700)
+  queue.update_source(songs[1..100] + songs[600..2999] + appended)
+  expect queue.upcoming(3000).map(entry => entry.item) == songs[2701..2999] + appended
+}
 
 test "dropping what has played and appending more skips no song" {
   var queue = playing("aJbJcJdJe", 8)
