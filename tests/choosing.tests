@@ -1,6 +1,26 @@
-// Going back from a chosen source entry.
+// Choosing a source entry with `play_source`, and going back from it.
 import playqueue { PlayQueue }
-import ./helpers/letters { Letters, chosen_after_drag, picture, playing, sorted, spelled }
+import ./helpers/letters {
+  Letters, chosen_after_drag, current, picture, playing, press_next, sorted, spelled,
+}
+
+test "choosing a source entry carries on from there" {
+  var queue = playing("abcd", 3)
+  queue.add_to_queue('X')
+  queue.play_source(1)
+  expect picture(queue) == "abc[b]Xcd"
+  queue.previous()
+  expect picture(queue) == "ab[c]Xd"
+}
+
+test "choosing a source entry under shuffle begins a whole lap with it" (seed: u64) {
+  var queue = playing("abcde", 0)
+  queue.shuffle(seed)
+  press_next(edit queue, 3)
+  queue.play_source(3)
+  expect current(queue) == "d"
+  expect sorted(press_next(edit queue, 9)) == "abce"
+}
 
 test "Previous undoes a stray tap late in a shuffled lap" (seed: u64, first: u8, second: u8) {
   var queue = PlayQueue<Int>.new(List.filled_by(50, item => item))

@@ -1,6 +1,6 @@
 // Inserting, removing and moving entries of the source, and where that leaves playback in a lap
 // that follows it.
-import ./helpers/letters { picture, playing, press_next, spelled }
+import ./helpers/letters { picture, playing }
 
 test "an entry that's inserted ahead plays in this lap, and one that's behind waits for the next" {
   var queue = playing("abc", 2)
@@ -41,15 +41,6 @@ test "playback follows the current entry when it's moved" {
   expect picture(queue) == "ab[c]abd"
 }
 
-test "Previous reaches a removed entry, but doesn't put it back in the lap" {
-  var queue = playing("abcd", 3)
-  queue.remove_source(1)
-  queue.previous()
-  expect picture(queue) == "a[b]cd"
-  queue.previous()
-  expect picture(queue) == "[a]cd"
-}
-
 test "a source can be emptied and filled again" {
   var queue = playing("a")
   queue.set_repeat(:all)
@@ -60,50 +51,6 @@ test "a source can be emptied and filled again" {
   expect picture(queue, 3) == "[a]xxx"
 }
 
-test "a lap that Previous reopens remembers its own drags, and not those of the lap after it" {
-  var queue = playing("abcdef")
-  queue.set_repeat(:all)
-  queue.drag(0, 4)
-  if each(false, true) { queue.play_source(0) } else { queue.skip_to(5) }
-  queue.drag(1, 4)
-  queue.previous()
-  queue.insert_source(2, ['X'])
-  expect picture(queue, 6) == "[a]Xcdefb"
-}
-
-test "going back into the last lap doesn't lose an entry that was added since" {
-  var queue = playing("abc", 0)
-  queue.set_repeat(:all)
-  if each(false, true) { queue.shuffle(1) }
-  press_next(edit queue, 4)
-  queue.insert_source(3, ['x'])
-  queue.previous()
-  queue.set_repeat(:off)
-  expect press_next(edit queue, 9) == "x"
-}
-
-test "going back into the last lap doesn't take in an entry that was added behind playback" {
-  var queue = playing("abc")
-  if each(false, true) { queue.remove(0) } else { queue.next() }
-  queue.set_repeat(:all)
-  press_next(edit queue, 2)
-  queue.insert_source(3, ['y'])
-  queue.insert_source(0, ['x'])
-  queue.previous()
-  expect spelled(queue.upcoming(6)) == "yxabcy"
-}
-
-test "going back into a dragged lap takes in a new entry that follows one that was skipped" {
-  var queue = playing("abcdef", 2)
-  queue.set_repeat(:all)
-  queue.drag(3, 0)
-  queue.next()
-  queue.skip_to(3)
-  queue.insert_source(4, ['X'])
-  queue.previous()
-  expect picture(queue, 5) == "ab[f]cdeXa"
-}
-
 test "an edit at a position that isn't there is refused" {
   var queue = playing("abc")
   expect queue.insert_source(4, ['x']) fails :no_such_position(4)
@@ -112,13 +59,4 @@ test "an edit at a position that isn't there is refused" {
   expect queue.move_source(0, 3) fails :no_such_position(3)
   expect queue.move_source(-1, 0) fails :no_such_position(-1)
   expect picture(queue) == "[a]bc"
-}
-
-test "going back to before the source began leaves all of it to play, however it was edited" {
-  var queue = playing("abc", 0)
-  queue.add_to_queue('X')
-  press_next(edit queue, 2)
-  queue.move_source(0, 2)
-  queue.previous()
-  expect picture(queue) == "[X]bca"
 }

@@ -1,4 +1,5 @@
-import ./helpers/letters { current, picture, playing, press_next, sorted }
+// Skipping to a row of the upcoming list.
+import ./helpers/letters { picture, playing }
 
 test "skipped entries aren't in the history" {
   var queue = playing("abcde")
@@ -37,24 +38,6 @@ test "the furthest row of an endless list is reached at once" {
   queue.shuffle(1)
   queue.skip_to(Int.max_value())
   expect queue.history().size == 1
-}
-
-test "choosing a source entry carries on from there" {
-  var queue = playing("abcd", 3)
-  queue.add_to_queue('X')
-  queue.play_source(1)
-  expect picture(queue) == "abc[b]Xcd"
-  queue.previous()
-  expect picture(queue) == "ab[c]Xd"
-}
-
-test "choosing a source entry under shuffle begins a whole lap with it" (seed: u64) {
-  var queue = playing("abcde", 0)
-  queue.shuffle(seed)
-  press_next(edit queue, 3)
-  queue.play_source(3)
-  expect current(queue) == "d"
-  expect sorted(press_next(edit queue, 9)) == "abce"
 }
 
 test "a row or a position that isn't there is refused" {
