@@ -85,6 +85,16 @@ fn choose_and_return(edit queue: Letters, choices: Size) {
   for _ in 0..choices { queue.previous() }
 }
 
+test "going back from a chosen entry to a removed first one leaves out one that was added behind" {
+  var queue = playing("abcd")
+  queue.remove_source(0)
+  queue.play_source(1)
+  expect current(queue) == "c"
+  queue.insert_source(0, ['X'])
+  queue.previous()
+  expect picture(queue) == "[a]bcd"
+}
+
 test "only the latest ten choices bring their lap back" {
   (later, expected) = each((9, "a[f]bcde"), (10, "a[f]"), (25, "a[f]"))
   var queue = chosen_after_drag()

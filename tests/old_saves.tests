@@ -123,6 +123,23 @@ test "format 3: texts, with the first entry playing and removed, aren't at the s
   expect queue.current()?.item == "Q" and labels(queue.upcoming(9), text => text) == "Y:4 b:1 c:2"
 }
 
+test "format 3: a restored queue saves as the same bytes" {
+  expect removed_texts.size == 114
+  expect PlayQueue<Text>.restore(removed_texts).save() == removed_texts
+}
+
+test "a queue from format 2 saves in format 3, as the same bytes as one that was never saved" {
+  save = PlayQueue<Text>.restore(chosen_texts).save()
+  expect save.size == 164 and save.le32(4) == 3 and save[160..] == [0x1b, 0xa6, 0x55, 0xa4]
+
+  var queue = PlayQueue<Text>.new(["a", "b", "c", "d", "e", "f"])
+  queue.next()
+  queue.shuffle(1)
+  for _ in 0..2 { queue.remove(0) }
+  queue.play_source(1)
+  expect queue.save() == save
+}
+
 // Lists the upcoming rows after Next, an insert at the start of the source, and Previous.
 fn after_insert_behind(take queue: PlayQueue<Text>) -> Text {
   queue.next()

@@ -21,6 +21,14 @@ test "hand-queued items stay ahead of a source entry that Previous puts back" {
   expect picture(queue) == "[a]Xbc"
 }
 
+test "a hand-queued item that was skipped to goes back to the front of the queue" {
+  var queue = playing("abc")
+  for letter in "PQ".chars { queue.add_to_queue(letter) }
+  queue.skip_to(1)
+  queue.previous()
+  expect picture(queue) == "[a]QPbc"
+}
+
 test "Previous undoes Next, across shuffled laps" (seed: u64) {
   var queue = playing(each("a", "ab", "abcd"))
   queue.set_repeat(:all)

@@ -16,6 +16,15 @@ test "Previous reaches a removed entry, but doesn't put it back in the lap" {
   expect picture(queue) == "[a]cd"
 }
 
+test "going back to an entry that was moved to the end leaves the rest for the next lap" {
+  var queue = playing("abcdef", 2)
+  queue.move_source(0, 5)
+  queue.previous()
+  expect picture(queue) == "[a]"
+  queue.set_repeat(:all)
+  expect picture(queue, 6) == "[a]bcdefa"
+}
+
 test "going back to a removed entry brings back what a skip passed over" {
   (version, expected) = each(
     ("acdef", "a[b]cdef"),

@@ -34,6 +34,20 @@ test "repeat-one replays an item that finishes, but Next moves on" {
   expect press_next(edit queue, 3) == "b"
 }
 
+test "repeat-one replays a hand-queued item too, which is in the history once" {
+  var queue = playing("abc")
+  queue.add_to_queue('Q')
+  queue.next()
+  queue.set_repeat(:one)
+  for _ in 0..2 {
+    expect queue.finish()
+    expect picture(queue) == "a[Q]bc"
+  }
+
+  queue.next()
+  expect picture(queue) == "aQ[b]c"
+}
+
 test "otherwise, an item that finishes gives way to the next" {
   var queue = playing("ab")
   expect queue.finish()

@@ -26,6 +26,27 @@ test "a drag in one list has no effect on the list that replaces it" {
   expect picture(queue) == "[a]zxy"
 }
 
+test "Previous goes to the new list's start after a switch, but not after an update" {
+  is_switch = each(false, true)
+  var queue = playing("abc")
+  if is_switch { queue.switch_source(['d', 'e']) } else { queue.update_source(['d', 'e']) }
+  queue.next()
+  queue.insert_source(0, ['X'])
+  queue.previous()
+  expect picture(queue) == if is_switch { "[a]Xde" } else { "[a]de" }
+}
+
+test "after a switch to an empty list, only hand-queued items are left to play or go back over" {
+  var queue = playing("abc", 2)
+  queue.set_repeat(:all)
+  queue.add_to_queue('Q')
+  queue.switch_source([])
+  expect queue.next() and current(queue) == "Q"
+  expect not queue.next()
+  for _ in 0..2 { queue.previous() }
+  expect picture(queue) == "[a]Q"
+}
+
 test "going back to before a switch keeps the new list's lap as the listener left it" {
   var queue = playing("ab", 2)
   queue.set_repeat(:all)

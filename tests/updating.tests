@@ -50,6 +50,17 @@ test "equal items that move together keep their order, so playback stays on the 
   expect picture(queue) == expected
 }
 
+test "an update to an empty list forgets the lap" {
+  var queue = playing("abcdef", 0)
+  queue.shuffle(1)
+  expect press_next(edit queue, 4) == "adfb"
+  update(edit queue, "")
+  update(edit queue, "abcdef")
+  expect queue.current() is some(entry) and entry.item == 'b' and entry.id == 1
+  expect source_ids(queue) == [6, 7, 8, 9, 10, 11]
+  expect queue.upcoming(9).map(entry => entry.id).sorted() == source_ids(queue)
+}
+
 test "deleting much of a long list with repeats doesn't move playback" {
   // Each song is in the list three times. The new version lacks a stretch of it and both its ends.
   songs = List.filled_by(3000, position => position % 1000)
