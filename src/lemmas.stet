@@ -239,7 +239,7 @@ pub proof fn rewinding_leaves_edit<Item: Owned + Copy>(
   }
 }
 
-// Whether the latest step ended the lap of `start`, and that lap hasn't been abandoned.
+// Whether the latest step ended the lap of `start`, and there's been no restart since.
 pub spec fn Source.can_reopen(self, start: Source<Item>) -> Bool {
   step = @steps.last() else return false
   @steps_since_restart > 0

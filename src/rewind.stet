@@ -9,7 +9,7 @@ type Step {
   following: Id?,
   was_at_start: Bool,
   // The entries that this step took from the lap that it began in. A choice keeps all that were
-  // waiting, until that lap is abandoned.
+  // waiting, until a restart gives up that lap.
   taken: List<Id>,
   // That lap, if the step ran past the end of it or was a choice.
   ended: EndedLap?,
@@ -293,13 +293,13 @@ pub spec fn Source.has_played_row(self, before: Source<Item>, row: Int) -> Bool 
 // Whether this is `before` with its latest step undone.
 pub spec fn Source.has_rewound(self, before: Source<Item>) -> Bool {
   step = before.steps.last() else return false
-  is_abandoned = before.steps_since_restart == 0
+  is_past_restart = before.steps_since_restart == 0
 
-  // A step's rows come back if they're still in the list. If its lap was abandoned, the entry that
+  // A step's rows come back if they're still in the list. Past a restart, the entry that
   // playback was on does instead, and unshuffled, so do any between the new place and that one.
   left = before.place.position() else before.place.following()
   first = if before.order.is_shuffled() { left } else { min(@place.following(), left) }
-  returned = if is_abandoned {
+  returned = if is_past_restart {
     before.id_list()[first..before.place.following()]
   } else {
     within(step.taken, @id_list())
@@ -310,7 +310,7 @@ pub spec fn Source.has_rewound(self, before: Source<Item>) -> Bool {
     and @steps_since_restart == max(before.steps_since_restart - 1, 0)
     and @is_on_or_has_lost(step.on)
     and (@playing_id() is not none or @is_in_gap_of(step, before))
-    and if not is_abandoned and step.ended is some(lap) {
+    and if not is_past_restart and step.ended is some(lap) {
       @has_reopened(lap, returned)
     } else {
       @order == before.order
@@ -319,8 +319,8 @@ pub spec fn Source.has_rewound(self, before: Source<Item>) -> Bool {
 }
 
 // Whether going back from `before` has cost no entry its turn. What the step took is waiting again,
-// and in the same lap, what was waiting still is. If a restart had abandoned the step's lap, an
-// unshuffled one has all that playback has gone back over.
+// and in the same lap, what was waiting still is. Past a restart, an unshuffled lap
+// has all that playback has gone back over.
 pub spec fn Source.has_lost_no_turn(self, before: Source<Item>) -> Bool {
   step = before.steps.last() else return false
   every position, each in @entries {
@@ -335,7 +335,7 @@ pub spec fn Source.has_lost_no_turn(self, before: Source<Item>) -> Bool {
   }
 }
 
-// Whether going back from `before` to an abandoned lap, unshuffled and with no entry to be on, has
+// Whether going back from `before` past a restart, unshuffled and with no entry to be on, has
 // left playback before all that's still to play, wherever edits have put it.
 pub spec fn Source.has_passed_nothing(self, before: Source<Item>) -> Bool {
   step = before.steps.last() else return false
@@ -361,15 +361,15 @@ spec fn Source.has_kept_turn(self, position: Size) -> Bool {
 
 // Whether playback is in the gap that a step left, as far as the entries that remain can show it.
 // A listed lap may carry on earlier, but only at an entry that the step took or that was waiting.
-// If the step's lap was abandoned, any unshuffled lap may, and also at the entry that was playing.
+// Past a restart, any unshuffled lap may, and also at the entry that was playing.
 spec fn Source.is_in_gap_of(self, step: Step, before: Source<Item>) -> Bool {
   if step.was_at_start { return @place is :start }
-  is_abandoned = before.steps_since_restart == 0
-  if is_abandoned and not @order.is_shuffled() and before.owes_turn(step, @place.following()) {
+  is_past_restart = before.steps_since_restart == 0
+  if is_past_restart and not @order.is_shuffled() and before.owes_turn(step, @place.following()) {
     return true
   }
 
-  if @order is :listed and not is_abandoned and @id_list().get(@place.following()) is some(id) {
+  if @order is :listed and not is_past_restart and @id_list().get(@place.following()) is some(id) {
     if step.taken.has(id) or step.ended is none and before.waiting.items().has(@place.following()) {
       return true
     }
@@ -379,7 +379,7 @@ spec fn Source.is_in_gap_of(self, step: Step, before: Source<Item>) -> Bool {
     return @id_list().get(@place.following()) == id
   }
 
-  if not is_abandoned and step.ended is some(lap) { @is_past_end_of(lap) } else { true }
+  if not is_past_restart and step.ended is some(lap) { @is_past_end_of(lap) } else { true }
 }
 
 // Whether playback is in the gap just after the last entry that a lap had.

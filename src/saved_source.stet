@@ -53,12 +53,12 @@ fn Step.saved(self) -> SavedStep {
 fn SavedSource.forget_spent_drags(edit self, ids: [Id]) {
   claim @place == old @place and @waiting == old @waiting and @order.plays_like(old @order)
 
-  abandoned = @steps.size - @steps_since_restart
-  for edit step in @steps[..abandoned] { step.ended = none }
+  before_restart = @steps.size - @steps_since_restart
+  for edit step in @steps[..before_restart] { step.ended = none }
 
   // Going back to before a lap began can bring any entry into it. That can happen to every lap but
   // the one that the history starts in.
-  if abandoned > 0 { return }
+  if before_restart > 0 { return }
   var may_wait = Set<Id>()
   for edit step in @steps {
     may_wait.extend(step.taken)
@@ -164,9 +164,9 @@ fn SavedSource.has_sound_steps(self) -> Bool {
     }
   }
 
-  abandoned = Size.of(@steps.size - @steps_since_restart) else return false
-  @steps[..abandoned].all(step => not step.is_choice or step.taken.is_empty())
-    and @steps[abandoned..].all(step => {
+  before_restart = Size.of(@steps.size - @steps_since_restart) else return false
+  @steps[..before_restart].all(step => not step.is_choice or step.taken.is_empty())
+    and @steps[before_restart..].all(step => {
       lap = step.ended else return not step.is_choice
       lap.order.is_shuffled() == @order.is_shuffled()
     })

@@ -1,7 +1,7 @@
 // The source list, and how far playback has got through it. A lap is one pass through the list. A
 // position counts entries in the list's own order, and a row counts them in the order they'll play.
 
-part choices, edits, lemmas, rewind, saved_source
+part choices, edits, lemmas, restarts, rewind, saved_source
 
 import bytes { Bytes }
 import random
@@ -52,7 +52,7 @@ pub type Source<Item: Owned + Copy> {
   missed: List<Id> = [],
   place: Place = :start,
   pub readonly order: Order = :listed,
-  // One for each play that can be undone. A restart abandons the laps of the steps before it.
+  // One for each play that can be undone. restarts.stet says what the two counts are for.
   steps: List<Step> = [],
   steps_since_restart: Size = 0,
   choices_since_restart: Size = 0,
@@ -252,24 +252,6 @@ fn Source.later_lap(self, skipped: Int) -> List<Size> {
   @order.later_lap(skipped, @waiting.last() else @place.position(), @ids())
 }
 
-// Begins a lap from where playback is, and abandons those before it.
-pub fn Source.restart(edit self, order: Order) {
-  proved require order is not :rearranged(_)
-
-  claim @order == order and @has_restarted()
-  claim @place == old @place and @steps.size == old @steps.size and @has_kept_steps(old @steps)
-
-  while @choices_since_restart > 0 {
-    decreases @choices_since_restart
-    invariant @steps.size == old @steps.size and @has_kept_steps(old @steps)
-
-    @abandon_oldest_choice()
-  }
-
-  @steps_since_restart = 0
-  @begin_lap(@place, order)
-}
-
 // Changes to a list that has none of this one's entries, and begins a lap from its start.
 pub fn Source.switch_to(edit self, take entries: List<Entry<Item>>) {
   proved require entries.all_distinct(each => each.id)
@@ -357,9 +339,6 @@ pub spec fn Source.is_waiting_or_missed(self, position: Int) -> Bool {
 pub spec fn Source.has_begun_lap(self) -> Bool {
   @order is :listed or @order.is_shuffled() and @has_whole_lap_ahead()
 }
-
-// Whether a lap has just begun, and Previous can't reopen any before it.
-pub spec fn Source.has_restarted(self) -> Bool { @steps_since_restart == 0 and @has_begun_lap() }
 
 // Whether every entry is waiting, apart from the one that playback is on.
 pub spec fn Source.has_whole_lap_ahead(self) -> Bool {

@@ -92,7 +92,7 @@ test "a save keeps the drag of a removed row, if going back to before its lap ca
   queue.remove(3)
   queue.move_source(2, 1)
 
-  // The tenth of these abandons the lap before the dragged one.
+  // The tenth of these makes a restart of the choice that began the dragged lap.
   for _ in 0..10 {
     queue.play_source(0)
     queue = restored(queue)
