@@ -2,7 +2,8 @@
 // hand-queued items with a source list that is itself being edited.
 //
 // A position is an index into the source, and a row is an index into the upcoming list. A lap is
-// one pass through the source.
+// one pass through the source. Previous can reopen a lap that had ended, and a queue is
+// restored from a save.
 
 pub module
 

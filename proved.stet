@@ -39,7 +39,7 @@ pub fn previous_undoes_play(edit queue: PlayQueue<Text>, row: Int) fails playque
   if row != 0 { queue.skip_to(row) } else if not queue.next() { return }
   spec played = queue
   queue.previous()
-  proof playqueue.going_back_restores_rows(old queue, row, played, queue)
+  proof playqueue.going_back_leaves_rows(old queue, row, played, queue)
 }
 
 // Previous undoes a choice, in this lap and all the later ones.
@@ -54,7 +54,7 @@ pub fn previous_undoes_choice(edit queue: PlayQueue<Text>, position: Int) fails 
   queue.play_source(position)
   spec chosen = queue
   queue.previous()
-  proof playqueue.undoing_choice_restores_rows(old queue, position, chosen, queue)
+  proof playqueue.undoing_choice_leaves_rows(old queue, position, chosen, queue)
 }
 
 // The song that's brought up is the next one that Next plays.
@@ -152,7 +152,7 @@ pub fn damage_is_refused(
 
 // A restored queue has the same source, modes, upcoming list and next id as the one that was saved,
 // and the newest of its history. That a save is never refused is only tested.
-pub fn reopens_as_it_was(queue: PlayQueue<Text>, max_history: Size?) -> PlayQueue<Text>
+pub fn restores_as_it_was(queue: PlayQueue<Text>, max_history: Size?) -> PlayQueue<Text>
     fails playqueue.BadSave {
   spec history = queue.history()
   spec kept = min(max_history else history.size, history.size)

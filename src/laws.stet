@@ -41,7 +41,7 @@ pub proof fn going_back_leaves_edit<Item: Owned + Copy>(
 }
 
 // Going straight back leaves the source's rows as they were.
-pub proof fn going_back_restores_rows<Item: Owned + Copy>(
+pub proof fn going_back_leaves_rows<Item: Owned + Copy>(
   start: PlayQueue<Item>,
   row: Int,
   played: PlayQueue<Item>,
@@ -54,7 +54,7 @@ pub proof fn going_back_restores_rows<Item: Owned + Copy>(
   claim back.source.plays_like(start.source)
 
   if row >= start.queued.size {
-    source.rewinding_restores_lap(start.source, row - start.queued.size, played.source, back.source)
+    source.rewinding_undoes_play(start.source, row - start.queued.size, played.source, back.source)
   }
 }
 
@@ -75,7 +75,7 @@ pub proof fn undoing_choice_leaves_edit<Item: Owned + Copy>(
 }
 
 // Going straight back from a choice leaves the source's rows as they were.
-pub proof fn undoing_choice_restores_rows<Item: Owned + Copy>(
+pub proof fn undoing_choice_leaves_rows<Item: Owned + Copy>(
   start: PlayQueue<Item>,
   position: Int,
   chosen: PlayQueue<Item>,
@@ -85,5 +85,5 @@ pub proof fn undoing_choice_restores_rows<Item: Owned + Copy>(
 
   claim back.source.plays_like(start.source)
 
-  source.reopening_restores_lap(start.source, chosen.source, back.source)
+  source.reopening_undoes_choice(start.source, chosen.source, back.source)
 }

@@ -305,8 +305,8 @@ pub spec fn Source.plays_like(self, other: Source<Item>) -> Bool {
     and @place.position() == other.place.position()
 }
 
-// With no edit in between, undoing a play restores the lap.
-pub proof fn rewinding_restores_lap<Item: Owned + Copy>(
+// With no edit in between, undoing a play leaves the lap as it was.
+pub proof fn rewinding_undoes_play<Item: Owned + Copy>(
   start: Source<Item>,
   row: Int,
   played: Source<Item>,
@@ -328,7 +328,7 @@ pub proof fn rewinding_restores_lap<Item: Owned + Copy>(
 }
 
 // The same, for a choice.
-pub proof fn reopening_restores_lap<Item: Owned + Copy>(
+pub proof fn reopening_undoes_choice<Item: Owned + Copy>(
   start: Source<Item>,
   chosen: Source<Item>,
   rewound: Source<Item>,

@@ -29,7 +29,7 @@ pub EndedLap is Bytes
 
 // Keeps the latest `count` steps, and nothing that only those before them needed.
 pub fn Source.saved(self, count: Size) -> SavedSource {
-  claim result.has_lap_of(self)
+  claim result.describes_lap_of(self)
 
   var saved = SavedSource {
     waiting: if @order is :listed { [] } else { (copy @waiting).into_list() },
@@ -90,7 +90,7 @@ pub fn SavedSource.restore<Item: Owned + Copy>(
   proved require @step_count() <= plays.size
 
   claim if result is some(source) {
-    identical(source.entries, old entries) and (old self).has_lap_of(source)
+    identical(source.entries, old entries) and (old self).describes_lap_of(source)
   }
 
   if not @has_sound_lap(entries.size) or not @has_sound_steps() { return none }
@@ -252,7 +252,8 @@ spec fn SavedStep.is_of(self, step: Step) -> Bool {
   @is_choice == step.is_choice and @taken == step.taken and identical(@ended, step.ended)
 }
 
-pub spec fn SavedSource.has_lap_of<Item: Owned + Copy>(self, source: Source<Item>) -> Bool {
+// Whether this has the very place and rows of the source's lap. It says nothing of the way back.
+pub spec fn SavedSource.describes_lap_of<Item: Owned + Copy>(self, source: Source<Item>) -> Bool {
   @place == source.place
     and @order.plays_like(source.order)
     and (@order is :listed or @waiting == source.waiting.items())

@@ -110,7 +110,7 @@ spec fn SavedQueue.describes<Item: Owned + Copy>(
       queue.played[forgotten..],
       queue.queued.items(),
     )
-    and @source.has_lap_of(queue.source)
+    and @source.describes_lap_of(queue.source)
     and @next_id == queue.maker.next_id
     and @repeat == queue.repeat
 }

@@ -10,7 +10,7 @@ fn main() -> u8 {
     return 1
   }
 
-  if not restores_dragged_lap() {
+  if not reopens_dragged_lap() {
     Log.line("the dragged lap didn't come back with the new entries beside their neighbors")
     return 1
   }
@@ -25,7 +25,7 @@ fn main() -> u8 {
     return 1
   }
 
-  if not reopens_after_choices() {
+  if not restores_after_choices() {
     Log.line("the lap from before ten choices didn't come back from a save")
     return 1
   }
@@ -60,7 +60,7 @@ fn plays_shuffled_lap() -> Bool {
 }
 
 // Undoes ten choices in a dragged lap, and then doubles the source.
-fn restores_dragged_lap() -> Bool {
+fn reopens_dragged_lap() -> Bool {
   var queue = PlayQueue<Int>.new(numbers(0, size))
   for _ in 0..100 { queue.play_source(0) }
   queue.drag(size - 2, 0)
@@ -81,10 +81,10 @@ fn brings_up_entries() -> Bool {
   queue.next()
   queue.skip_to(size / 2)
 
-  var reopened = PlayQueue<Int>.restore(queue.save(max_history: 0))
+  var restored = PlayQueue<Int>.restore(queue.save(max_history: 0))
   wanted: List<Int> = [lap[0], lap[size / 2], lap[size - 1]]
-  for position in reverse wanted { reopened.bring_up(position) }
-  rows = reopened.upcoming(size)
+  for position in reverse wanted { restored.bring_up(position) }
+  rows = restored.upcoming(size)
   rows.map(entry => entry.item) == wanted + lap[size / 2 + 2..size - 1]
     and rows.count(entry => entry.origin is :queued) == 1
 }
@@ -98,16 +98,16 @@ fn updates_among_jingles() -> Bool {
   queue.upcoming(size).map(entry => entry.id) == numbers(size / 2 + 2, size + size / 2)
 }
 
-fn reopens_after_choices() -> Bool {
+fn restores_after_choices() -> Bool {
   var queue = PlayQueue<Int>.new(numbers(0, size))
   queue.shuffle(1)
   for _ in 0..1000 { queue.next() }
   listed = queue.upcoming(100)
   for position in 0..10 { queue.play_source(position) }
 
-  var reopened = PlayQueue<Int>.restore(queue.save())
-  for _ in 0..10 { reopened.previous() }
-  reopened.upcoming(100) == listed and reopened.remaining() == 999_000
+  var restored = PlayQueue<Int>.restore(queue.save())
+  for _ in 0..10 { restored.previous() }
+  restored.upcoming(100) == listed and restored.remaining() == 999_000
 }
 
 // This would take hours if a limited save looked at the whole history.

@@ -201,7 +201,7 @@ test "a dragged lap also gets back what a skip passed over before shuffle was on
   expect picture(queue) == expected
 }
 
-test "going back to a removed entry keeps the chosen one, if the old lap isn't restored" {
+test "going back to a removed entry keeps the chosen one, if the old lap isn't reopened" {
   var queue = playing("abcdef", 2)
   queue.play_source(4)
   if each(false, true) {

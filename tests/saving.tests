@@ -58,7 +58,7 @@ test "a list that changed while the player was closed is updated as usual" {
   expect picture(queue) == "ab[c]QefY"
 }
 
-test "a queue that's empty, or hasn't begun, reopens that way" {
+test "a queue that's empty, or hasn't begun, is restored that way" {
   expect picture(restored(playing("", 0))) == "[]"
 
   var queue = restored(playing("abcdef", 0))
