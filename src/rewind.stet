@@ -1,5 +1,8 @@
 // Going back. Each play of a source entry leaves a Step that says how to undo it. Steps name
 // entries by id, since the list may be edited before they're undone.
+//
+// A step began in this lap, in one that it ended, or before a restart. Each of those cases has one
+// function, which asks `Step.place_to_carry_on` where playback goes, and then fills in the lap.
 
 part of source
 
@@ -58,89 +61,103 @@ pub fn Source.rewind(edit self) {
 
   step = @steps.pop() else panic("each source entry that played has a step")
   position_of = positions_by_id(@entries)
-  place = step.place_before(position_of)
-  returned = step.taken.filter_map(id => position_of.get(id))
+  taken = step.taken.filter_map(id => position_of.get(id))
   proof locating_keeps_ids(step.taken, position_of, @id_list())
-  prove every position, each in @entries { step.taken.has(each.id) == returned.has(position) }
+  prove every position, each in @entries { step.taken.has(each.id) == taken.has(position) }
   if @steps_since_restart == 0 {
-    @begin_lap_earlier(@place_to_carry_on(place, returned))
-    return @recheck_missed(position_of)
-  }
-
-  @steps_since_restart -= 1
-  if step.is_choice { @choices_since_restart -= 1 }
-  still_ahead = if step.ended is none { @place.following() } else { @entries.size }
-  match step.ended {
-    some(lap) => @reopen(lap, returned, place)
-    none => @put_back(returned, place)
+    @rewind_past_restart(step, taken, position_of)
+  } else {
+    @steps_since_restart -= 1
+    if step.is_choice { @choices_since_restart -= 1 }
+    match step.ended {
+      some(lap) => @reopen(lap, step, taken, position_of)
+      none => @rewind_within_lap(step, taken, position_of)
+    }
   }
 
   @recheck_missed(position_of)
-
-  // A listed lap is only what follows its place. With no entry to be on, that has to come before
-  // all that's left to play, wherever edits have put it.
-  if @order is :listed and @place is :before(_) {
-    @carry_on_at(min(@place.first_ahead(returned), still_ahead))
-  }
-
-  prove if @order is :listed {
-    every position in @place.following()..@entries.size {
-      @waiting.items()[position - @place.following()] == position
-    }
-  }
 }
 
-// Returns where this lap carries on, for a step from before it began. Unshuffled, and with no entry
-// to be on, that has to come before all that's left to play, wherever edits have put it.
-fn Source.place_to_carry_on(self, place: Place?, taken: [Size]) -> Place {
+// Returns where playback carries on once this step is undone. That's where it was, if it was at the
+// start or on an entry that's still in the list. Otherwise it's in the gap before the entry that
+// followed, or at `fallback` if that has gone too. Edits may have put an entry that's owed a turn
+// behind that gap, so a gap comes no later than `first_owed()`, which may search the lap.
+fn Step.place_to_carry_on(
+  self,
+  position_of: Map<Id, Size>,
+  fallback: Place,
+  first_owed: fn() -> Size?,
+) -> Place {
+  if @was_at_start { return :start }
+  if @on is some(id) and position_of.get(id) is some(position) { return :on(position) }
+  place = if @following is some(id) and position_of.get(id) is some(position) {
+    Place.before(position)
+  } else {
+    fallback
+  }
+
+  if place is :before(gap) { :before(min(gap, first_owed() else gap)) } else { place }
+}
+
+// Undoes a step that stayed in this lap. What it took goes back to the lap's front.
+fn Source.rewind_within_lap(edit self, step: Step, taken: [Size], position_of: Map<Id, Size>) {
+  // A listed lap is only what follows its place. Any other has rows of its own, wherever that is.
+  place = step.place_to_carry_on(position_of, :before(@place.gap()), () => {
+    if @order is :listed { @place.first_ahead(taken) } else { none }
+  })
+
+  @put_back(taken, place)
+}
+
+// Undoes a step that ended a lap. All that's left of that lap is what the step took, and then the
+// entries that would have joined it since.
+fn Source.reopen(edit self, lap: EndedLap, step: Step, taken: [Size], position_of: Map<Id, Size>) {
+  last_known = @entries.find_last_where(each => each.id <= lap.newest)
+  end_of_lap: Place = :before(if last_known is some(position) { position + 1 } else { 0 })
+  @place = step.place_to_carry_on(position_of, end_of_lap, () => {
+    if lap.order is :listed { taken.min() } else { none }
+  })
+
+  @order = lap.order
+  @missed = lap.missed
+
+  added = @order.lap(@ids()).filter(position => @entries[position].id > lap.newest)
+  reached = if @order.is_shuffled() { 0 } else { @place.first_ahead(taken) }
+  rows = taken + added.filter(position => position >= reached)
+  @waiting = still_to_play(rows, @place, @order, @entries.size)
+
+  proof filter_all(rows, position => @place != :on(position))
+
+  prove every position in @waiting.items() { @waiting_ids().has(@id_list()[position]) }
+}
+
+// Undoes a step whose lap can't be reopened, by making this one begin earlier. Shuffled, it only
+// gains the entry that playback was on. Otherwise it gains all that lies between the two places.
+fn Source.rewind_past_restart(edit self, step: Step, taken: [Size], position_of: Map<Id, Size>) {
   // Going back through an earlier list's plays leaves this one unplayed.
-  if place is none and @place is :start { return :start }
+  fallback: Place = if @place is :start { :start } else { :before(@place.gap()) }
+  place = step.place_to_carry_on(position_of, fallback, () => {
+    if @order.is_shuffled() { none } else { @first_owed(taken) }
+  })
 
-  there = place else :before(@place.position() else @place.following())
-  if @order.is_shuffled() or there is not :before(_) { return there }
-  gap = min(there.first_ahead(taken), there.first_ahead(@waiting.into_list()))
-  :before(min(gap, @place.position() else gap))
-}
-
-// Goes back to a place from before this lap began. A shuffled lap only gains the entry that
-// playback was on, and any other gains all that lies between the two places.
-fn Source.begin_lap_earlier(edit self, place: Place) {
-  proved require place.is_within(@entries.size)
-
-  claim if not @order.is_shuffled() {
-    every position in @place.following()..old @place.following() { @has_kept_turn(position) }
-  }
-
-  var first = @place.position() else @place.following()
-  if not @order.is_shuffled() { first = min(first, place.following()) }
+  first = if @order.is_shuffled() { @place.gap() } else { min(@place.gap(), place.following()) }
   returned = positions(first, @place.following())
   prove every position in first..@place.following() { returned[position - first] == position }
   @put_back(returned, place)
-  prove if @order is :listed {
-    every position in @place.following()..@entries.size {
-      @waiting.items()[position - @place.following()] == position
-    }
-  }
 }
 
-// Puts playback in a gap of a listed lap, with all that follows waiting.
-fn Source.carry_on_at(edit self, gap: Size) {
-  proved require @order is :listed, gap <= @entries.size
-
-  claim @place == :before(gap)
-  claim every position in gap..@entries.size { @waiting.items().has(position) }
-
-  @place = :before(gap)
-  @waiting = Deque.of(positions(gap, @entries.size))
+// Returns the first position that's taken, playing or waiting, or else the end of the list.
+fn Source.first_owed(self, taken: [Size]) -> Size {
+  end = @entries.size
+  first_in_lap = min(@place.position() else end, @waiting.into_list().min() else end)
+  min(first_in_lap, taken.min() else end)
 }
 
-// Goes back to a place in this lap, and returns some positions to its front. If that place has
-// gone, playback stays just before the entry that it was on.
-fn Source.put_back(edit self, returned: [Size], place: Place?) {
-  proved require has_no_repeats(returned, @entries.size)
-  proved require if place is some(there) { there.is_within(@entries.size) }
+// Goes back to a place in this lap, and returns some positions to its front.
+fn Source.put_back(edit self, returned: [Size], place: Place) {
+  proved require has_no_repeats(returned, @entries.size), place.is_within(@entries.size)
 
-  claim if place is some(there) { @place == there } else { @place is :before(_) }
+  claim @place == place
   claim if @order is not :listed {
     @waiting_ids() == @put_in_front(ids_at(returned, @id_list()), (old self).waiting_ids())
   }
@@ -149,7 +166,7 @@ fn Source.put_back(edit self, returned: [Size], place: Place?) {
     @has_kept_turn(position) or @order is :listed
   }
 
-  @place = place else :before(@place.position() else @place.following())
+  @place = place
   is_returned = Set.of(returned)
   rows = returned + @waiting.into_list().filter(position => not is_returned.has(position))
   @waiting = still_to_play(rows, @place, @order, @entries.size)
@@ -164,36 +181,6 @@ fn Source.put_back(edit self, returned: [Size], place: Place?) {
     id => not returned_ids.has(id),
   )
   proof filter_by_id(rows, @id_list(), position => @place != :on(position), id => playing != id)
-}
-
-// Goes back to a place in a lap that had ended, or to its end if that place has gone. After the
-// returned positions, all that's left to play is the entries that would have joined it since.
-fn Source.reopen(edit self, lap: EndedLap, returned: [Size], place: Place?) {
-  proved require lap.order.is_shuffled() == @order.is_shuffled()
-  proved require has_no_repeats(returned, @entries.size)
-  proved require every position in returned {
-    @entries[position].id <= lap.newest and place != some(Place.on(position))
-  }
-
-  proved require if place is some(there) { there.is_within(@entries.size) }
-  proved require if place is some(:on(position)) { @entries[position].id <= lap.newest }
-
-  claim if place is some(there) { @place == there } else { @is_past_end_of(lap) }
-  claim @has_reopened(lap, ids_at(returned, @id_list()))
-  claim every position in returned { @has_kept_turn(position) or @order is :listed }
-
-  added = lap.order.lap(@ids()).filter(position => @entries[position].id > lap.newest)
-  last_known = @entries.find_last_where(each => each.id <= lap.newest)
-  @place = place else :before(if last_known is some(position) { position + 1 } else { 0 })
-  @order = lap.order
-  reached = if @order is :shuffled(_) { 0 } else { @place.first_ahead(returned) }
-  rows = returned + added.filter(position => position >= reached)
-  @waiting = still_to_play(rows, @place, @order, @entries.size)
-  @missed = lap.missed
-
-  proof filter_all(rows, position => @place != :on(position))
-
-  prove every position in @waiting.items() { @waiting_ids().has(@id_list()[position]) }
 }
 
 // Keeps the missed entries that are still in the list, and are neither waiting nor playing.
@@ -216,13 +203,6 @@ pub fn Source.keep_last_steps(edit self, count: Size) {
   @steps.remove_range(0, @steps.size - count)
   @steps_since_restart = min(@steps_since_restart, count)
   @choices_since_restart = @steps.last_items(@steps_since_restart).count(step => step.is_choice)
-}
-
-// Returns where playback was before this step, or none if the entries around it have gone.
-fn Step.place_before(self, position_of: Map<Id, Size>) -> Place? {
-  if @was_at_start { return :start }
-  if @on is some(id) and position_of.get(id) is some(position) { return :on(position) }
-  :before(try position_of.get(try @following))
 }
 
 pub spec fn Source.step_count(self) -> Int { @steps.size }

@@ -29,6 +29,9 @@ fn Place.following(self) -> Size {
   }
 }
 
+// Returns the gap just before the entry that playback is on, or else the one that it's in.
+fn Place.gap(self) -> Size { @position() else @following() }
+
 // Returns the first position that an unshuffled lap isn't yet past. After a drag, an entry that's
 // waiting may come before the one that playback is on.
 fn Place.first_ahead(self, waiting: [Size]) -> Size {
