@@ -1,7 +1,7 @@
 // The source list, and how far playback has got through it. A lap is one pass through the list. A
 // position counts entries in the list's own order, and a row counts them in the order they'll play.
 
-part choices, edits, lemmas, restarts, rewind, saved_source
+part choices, edits, lemmas, restarts, rewind, saved_checks, saved_source
 
 import bytes { Bytes }
 import random

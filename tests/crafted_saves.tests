@@ -114,7 +114,9 @@ test "a hand-queued entry plays once" {
 test "no entry waits twice, or while it's playing, or outside the source" {
   expect is_refused(shuffled(0), (edit save) => save.source.waiting.push(each(-1, 0, 1, 6)))
   expect is_refused(unshuffled(), (edit save) => { save.source.waiting = [5, 4, 3] })
-  expect is_refused(unshuffled(), (edit save) => { save.source.place = each(:on(6), :before(7)) })
+  expect is_refused(unshuffled(), (edit save) => {
+    save.source.place = each(:on(6), :on(1 << 56), :before(7))
+  })
 }
 
 test "playback is on the latest source entry to play" {
@@ -166,6 +168,16 @@ test "an entry that a shuffled lap missed is in the source, and hasn't played or
     missed = save.entries.played[each(0..6)].id
     save.source.steps[5].ended = Lap { order: :shuffled(1), newest: 5, missed: [missed] }
   })
+}
+
+test "in a long shuffled lap too, no other entry can stand in for one that it missed" {
+  var queue = playing("abcdefghijklmnopqrstuvwxyzABCDEFGHIJKLMN")
+  queue.shuffle(1)
+  for _ in 0..12 { queue.skip_to(1) }
+  id = each(0..40)
+  var missed = 0
+  refused = is_refused(queue, (edit save) => { missed = replace(edit save.source.missed[0], id) })
+  expect refused == (id != missed)
 }
 
 test "Previous can't turn shuffle on or off" {
