@@ -9,7 +9,6 @@ pub type SavedSource {
   order: Order,
   steps: List<SavedStep>,
   steps_since_restart: Size,
-  // Format 1 doesn't have this, here or in an EndedLap.
   missed: List<Id> = [],
 }
 
@@ -26,6 +25,14 @@ data SavedStep {
 }
 
 pub EndedLap is Bytes
+
+// Brings what was decoded from any format up to the latest. The formats differ only in the source:
+//   1  has no `missed`, here or in an EndedLap, so those decode as empty.
+//   2  adds them.
+//   3  adds the place `:start`, which used to be saved as the gap before the first entry.
+pub fn SavedSource.convert_from(edit self, format: u32) {
+  if format is 1 | 2 and @place == :before(0) { @place = :start }
+}
 
 // Keeps the latest `count` steps, and nothing that only those before them needed.
 pub fn Source.saved(self, count: Size) -> SavedSource {
@@ -74,11 +81,6 @@ pub fn SavedSource.step_count(self) -> Size { @steps.size }
 fn SavedSource.steps_before_restart(self) -> Int { @steps.size - @steps_since_restart }
 
 pub fn SavedSource.is_at_start(self) -> Bool { @place is :start }
-
-// Before format 3, the start of the list was saved as the gap before its first entry.
-pub fn SavedSource.take_first_gap_as_start(edit self) {
-  if @place == :before(0) { @place = :start }
-}
 
 // Returns none if the source would break a rule. `plays` are the source entries that the history
 // has, and then the current one.

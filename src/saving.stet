@@ -8,7 +8,7 @@ const max_next_id = 1 << 62
 
 // The contents of a save. Its items are a list that's encoded by itself, so that items of another
 // kind can be told from damage. A change to any type in it needs a new `envelope.latest_format`,
-// and the old formats still have to open.
+// and the old formats still have to open. `SavedSource.convert_from` lists them.
 data SavedQueue is Bytes {
   entries: SavedEntries,
   items: List<u8>,
@@ -48,7 +48,7 @@ pub fn PlayQueue.restore<Item: Bytes<Anywhere> + Owned + Copy>(save: [u8]) -> Pl
   claim if succeeds { result.has_sound_entries() }
 
   var saved = bytes.try_decode<SavedQueue>(envelope.unwrap(save)) else fail :damaged
-  if envelope.format_of(save) < 3 { saved.source.take_first_gap_as_start() }
+  saved.source.convert_from(envelope.format_of(save))
 
   // Empty lists of different kinds aren't all encoded alike, but none has a wrong item.
   items = if saved.entries.size() == 0 {
