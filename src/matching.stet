@@ -48,36 +48,61 @@ fn only_indexes(keys: [ItemKey], key_count: Size) -> List<Size?> {
 // their order without passing a landmark.
 fn unmoved_around(landmarks: [Pair], before: [ItemKey], after: [ItemKey]) -> List<Pair> {
   var unmoved = List<Pair>()
-  for stretch in 0..=landmarks.size {
-    // A stretch runs from a landmark or the list's start, up to the next landmark or the end.
-    opening = landmarks.get(stretch - 1)
-    closing = landmarks.get(stretch)
-    var (was, now) = opening else (0, 0)
-    var (was_end, now_end) = closing else (before.size, after.size)
-
-    // If both landmarks touch a copy, the opening one has it.
-    while opening is not none and was < was_end and now < now_end and before[was] == after[now] {
-      unmoved.push((was, now))
-      was += 1
-      now += 1
-    }
-
-    while closing is not none
-        and was < was_end
-        and now < now_end
-        and before[was_end - 1] == after[now_end - 1] {
-      was_end -= 1
-      now_end -= 1
-      unmoved.push((was_end, now_end))
-    }
-
-    for (was_offset, now_offset) in kept_in_order(before[was..was_end], after[now..now_end]) {
-      unmoved.push((was + was_offset, now + now_offset))
-    }
+  unmoved.reserve(min(before.size, after.size))
+  unmoved.extend(landmarks)
+  for at in 0..=landmarks.size {
+    stretch = Stretch.between(landmarks.get(at - 1), landmarks.get(at), before, after)
+    stretch.add_unmoved(edit unmoved)
   }
 
   unmoved
 }
+
+// The copies that lie between two landmarks, or between one and an end of the list.
+type Stretch {
+  before: [ItemKey],
+  after: [ItemKey],
+  start: Pair,
+  follows_landmark: Bool,
+  precedes_landmark: Bool,
+}
+
+fn Stretch.between(opening: Pair?, closing: Pair?, before: [ItemKey], after: [ItemKey]) -> Stretch {
+  start: Pair = if opening is some((was, now)) { (was + 1, now + 1) } else { (0, 0) }
+  end = closing else (before.size, after.size)
+  Stretch {
+    before: before[start.0..end.0],
+    after: after[start.1..end.1],
+    start,
+    follows_landmark: opening is not none,
+    precedes_landmark: closing is not none,
+  }
+}
+
+// Adds the run that still touches each landmark, and what kept its order between the two runs.
+fn Stretch.add_unmoved(self, edit unmoved: List<Pair>) {
+  // If both landmarks touch a copy, the opening one has it.
+  opening = if @follows_landmark { @before.common_prefix(@after).size } else { 0 }
+  for offset in 0..opening { unmoved.push(@pair(offset, offset)) }
+  if opening == min(@before.size, @after.size) { return }
+
+  closing = if @precedes_landmark {
+    @before[opening..].common_suffix(@after[opening..]).size
+  } else {
+    0
+  }
+
+  was_end = @before.size - closing
+  now_end = @after.size - closing
+  for offset in 0..closing { unmoved.push(@pair(was_end + offset, now_end + offset)) }
+
+  for (was, now) in kept_in_order(@before[opening..was_end], @after[opening..now_end]) {
+    unmoved.push(@pair(opening + was, opening + now))
+  }
+}
+
+// Turns indexes in the stretch into indexes in the whole lists.
+fn Stretch.pair(self, was: Size, now: Size) -> Pair { (@start.0 + was, @start.1 + now) }
 
 // Returns as many items as it can find that kept their order.
 fn kept_in_order(before: [ItemKey], after: [ItemKey]) -> List<Pair> {
