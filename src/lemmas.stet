@@ -16,6 +16,21 @@ proof fn rows_stand<Item: Owned + Copy>(before: Source<Item>, after: Source<Item
   }
 }
 
+// Every entry that follows a listed lap's place is waiting.
+proof fn listed_lap_has_rest<Item: Owned + Copy>(source: Source<Item>) {
+  spec first = source.place.following()
+
+  claim if source.order is :listed {
+    every position in first..source.entries.size { source.waiting.items().has(position) }
+  }
+
+  prove if source.order is :listed {
+    every position in first..source.entries.size {
+      source.waiting.items()[position - first] == position
+    }
+  }
+}
+
 // No two old positions move to the same new one.
 proof fn moving_adds_no_repeats(rows: [Size], moved_to: [Size?], came_from: [Size?]) {
   require has_no_repeats(rows, moved_to.size)

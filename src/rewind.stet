@@ -75,6 +75,7 @@ pub fn Source.rewind(edit self) {
     }
   }
 
+  prove @playing_id() is not none or @is_in_gap_of(step, old self)
   @recheck_missed(position_of)
 }
 
@@ -101,6 +102,8 @@ fn Step.place_to_carry_on(
 
 // Undoes a step that stayed in this lap. What it took goes back to the lap's front.
 fn Source.rewind_within_lap(edit self, step: Step, taken: [Size], position_of: Map<Id, Size>) {
+  proved require @has_located(step, taken, position_of)
+
   // A listed lap is only what follows its place. Any other has rows of its own, wherever that is.
   place = step.place_to_carry_on(position_of, :before(@place.gap()), () => {
     if @order is :listed { @place.first_ahead(taken) } else { none }
@@ -112,21 +115,28 @@ fn Source.rewind_within_lap(edit self, step: Step, taken: [Size], position_of: M
 // Undoes a step that ended a lap. All that's left of that lap is what the step took, and then the
 // entries that would have joined it since.
 fn Source.reopen(edit self, lap: EndedLap, step: Step, taken: [Size], position_of: Map<Id, Size>) {
+  proved require @has_located(step, taken, position_of), identical(step.ended, some(lap))
+  proved require lap.order.is_shuffled() == @order.is_shuffled()
+
+  claim @has_reopened(lap, ids_at(taken, @id_list()))
+  claim every position in taken { @has_kept_turn(position) }
+
   last_known = @entries.find_last_where(each => each.id <= lap.newest)
   end_of_lap: Place = :before(if last_known is some(position) { position + 1 } else { 0 })
-  @place = step.place_to_carry_on(position_of, end_of_lap, () => {
+  place = step.place_to_carry_on(position_of, end_of_lap, () => {
     if lap.order is :listed { taken.min() } else { none }
   })
 
-  @order = lap.order
-  @missed = lap.missed
-
-  added = @order.lap(@ids()).filter(position => @entries[position].id > lap.newest)
-  reached = if @order.is_shuffled() { 0 } else { @place.first_ahead(taken) }
+  added = lap.order.lap(@ids()).filter(position => @entries[position].id > lap.newest)
+  reached = if lap.order.is_shuffled() { 0 } else { place.first_ahead(taken) }
   rows = taken + added.filter(position => position >= reached)
-  @waiting = still_to_play(rows, @place, @order, @entries.size)
+  @waiting = still_to_play(rows, place, lap.order, @entries.size)
+  @missed = lap.missed
+  @place = place
+  @order = lap.order
 
   proof filter_all(rows, position => @place != :on(position))
+  proof listed_lap_has_rest(self)
 
   prove every position in @waiting.items() { @waiting_ids().has(@id_list()[position]) }
 }
@@ -134,6 +144,13 @@ fn Source.reopen(edit self, lap: EndedLap, step: Step, taken: [Size], position_o
 // Undoes a step whose lap can't be reopened, by making this one begin earlier. Shuffled, it only
 // gains the entry that playback was on. Otherwise it gains all that lies between the two places.
 fn Source.rewind_past_restart(edit self, step: Step, taken: [Size], position_of: Map<Id, Size>) {
+  proved require @has_located(step, taken, position_of), @steps_since_restart == 0
+
+  claim @playing_id() is not none or @is_in_gap_of(step, old self)
+  claim if not @order.is_shuffled() {
+    every position in @place.following()..old @place.following() { @has_kept_turn(position) }
+  }
+
   // Going back through an earlier list's plays leaves this one unplayed.
   fallback: Place = if @place is :start { :start } else { :before(@place.gap()) }
   place = step.place_to_carry_on(position_of, fallback, () => {
@@ -143,6 +160,7 @@ fn Source.rewind_past_restart(edit self, step: Step, taken: [Size], position_of:
   first = if @order.is_shuffled() { @place.gap() } else { min(@place.gap(), place.following()) }
   returned = positions(first, @place.following())
   prove every position in first..@place.following() { returned[position - first] == position }
+  prove ids_at(returned, @id_list()) == @id_list()[first..@place.following()]
   @put_back(returned, place)
 }
 
@@ -166,6 +184,10 @@ fn Source.put_back(edit self, returned: [Size], place: Place) {
     @has_kept_turn(position) or @order is :listed
   }
 
+  claim if @order is :listed {
+    every position in place.following()..@entries.size { @waiting.items().has(position) }
+  }
+
   @place = place
   is_returned = Set.of(returned)
   rows = returned + @waiting.into_list().filter(position => not is_returned.has(position))
@@ -181,6 +203,7 @@ fn Source.put_back(edit self, returned: [Size], place: Place) {
     id => not returned_ids.has(id),
   )
   proof filter_by_id(rows, @id_list(), position => @place != :on(position), id => playing != id)
+  proof listed_lap_has_rest(self)
 }
 
 // Keeps the missed entries that are still in the list, and are neither waiting nor playing.
@@ -209,6 +232,15 @@ pub spec fn Source.step_count(self) -> Int { @steps.size }
 
 pub spec fn Source.has_steps_of(self, other: Source<Item>) -> Bool {
   identical(@steps, other.steps) and @steps_since_restart == other.steps_since_restart
+}
+
+// Whether `position_of` finds just the list's entries, and `taken` is where it finds the step's.
+spec fn Source.has_located(self, step: Step, taken: [Size], position_of: Map<Id, Size>) -> Bool {
+  (every id, position in position_of { position < @entries.size and @entries[position].id == id })
+    and has_no_repeats(taken, @entries.size)
+    and every position, each in @entries {
+      position_of.has(each.id) and step.taken.has(each.id) == taken.has(position)
+    }
 }
 
 // Whether this has one more step than `before`, which says how to get back there after taking its

@@ -146,8 +146,8 @@ fn has_repeats(ids: [Id]) -> Bool { ids.size > 1 and Set.of(ids).size < ids.size
 
 // Whether two lists share an id. Either may be very long, and making a set is the costly part.
 fn overlap(these: [Id], those: [Id]) -> Bool {
-  if these.size > those.size { return overlap(those, these) }
-  if these.size <= 8 { return these.any(id => those.has(id)) }
-  shorter = Set.of(these)
-  those.any(id => shorter.has(id))
+  (shorter, longer) = if these.size <= those.size { (these, those) } else { (those, these) }
+  if shorter.size <= 8 { return shorter.any(id => longer.has(id)) }
+  in_shorter = Set.of(shorter)
+  longer.any(id => in_shorter.has(id))
 }
