@@ -385,7 +385,6 @@ proof fn rows_come_back<Item: Owned + Copy>(
     if start.place is :before(gap) {
       // The step took the entry after the gap, and none before it, so the gap can't have moved.
       prove if gap < ids.size { start.waiting_ids()[..taken][0] == ids[gap] }
-      prove if gap < ids.size { rewound.has_kept_turn(gap) }
       prove every position in 0..gap { not start.waiting_ids().has(ids[position]) }
       prove rewound.place.following() >= gap
     }

@@ -160,7 +160,6 @@ fn Source.rewind_past_restart(edit self, step: Step, taken: [Size], position_of:
   first = if @order.is_shuffled() { @place.gap() } else { min(@place.gap(), place.following()) }
   returned = positions(first, @place.following())
   prove every position in first..@place.following() { returned[position - first] == position }
-  prove ids_at(returned, @id_list()) == @id_list()[first..@place.following()]
   @put_back(returned, place)
 }
 
