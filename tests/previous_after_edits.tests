@@ -165,6 +165,17 @@ test "going back to the removed end of the last lap leaves what was appended sin
   expect picture(queue) == expected
 }
 
+test "under shuffle, a removed entry's place is lost if the entry after it has gone too" {
+  (version, expected) = each(("acdef", "a[b]cdef"), ("adef", "a[b]"))
+  var queue = playing("abcdef", 2)
+  queue.shuffle(1)
+  queue.play_source(4)
+  queue.update_source(version.char_list())
+  queue.previous()
+  queue.unshuffle()
+  expect picture(queue) == expected
+}
+
 test "going back to a removed entry loses nothing, though shuffle has been on since" (seed: u64) {
   (version, expected) = each(
     ("adefc", "a[b]defc"),
