@@ -306,8 +306,8 @@ pub spec fn Source.has_rewound(self, before: Source<Item>) -> Bool {
   step = before.steps.last() else return false
   is_past_restart = before.steps_since_restart == 0
 
-  // A step's rows come back if they're still in the list. Past a restart, the entry that
-  // playback was on does instead, and unshuffled, so do any between the new place and that one.
+  // A step's rows come back if they're still in the list. Past a restart, the entry that playback
+  // was on does instead, and unshuffled, so do any between the new place and that one.
   left = before.place.position() else before.place.following()
   first = if before.order.is_shuffled() { left } else { min(@place.following(), left) }
   returned = if is_past_restart {
@@ -330,8 +330,8 @@ pub spec fn Source.has_rewound(self, before: Source<Item>) -> Bool {
 }
 
 // Whether going back from `before` has cost no entry its turn. What the step took is waiting again,
-// and in the same lap, what was waiting still is. Past a restart, an unshuffled lap
-// has all that playback has gone back over.
+// and in the same lap, what was waiting still is. Past a restart, an unshuffled lap has all that
+// playback has gone back over.
 pub spec fn Source.has_lost_no_turn(self, before: Source<Item>) -> Bool {
   step = before.steps.last() else return false
   every position, each in @entries {

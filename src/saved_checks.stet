@@ -10,7 +10,7 @@ fn SavedSource.passes_checks(self, ids: [Id], plays: [Id], next_id: Id) -> Bool 
 
   in_list = Set.of(ids)
   @has_one_row_each()
-    and (@order is not :listed or @waiting.is_empty())
+    and @has_no_rows_if_listed()
     and @choices_keep_lap_until_restart()
     and @reopening_keeps_shuffle()
     and @names_only_ids_below(next_id)
@@ -41,6 +41,8 @@ fn SavedSource.has_one_row_each(self) -> Bool {
   Set.of(@waiting).size == @waiting.size
     and not (@place is :on(position) and @waiting.has(position))
 }
+
+fn SavedSource.has_no_rows_if_listed(self) -> Bool { @order is not :listed or @waiting.is_empty() }
 
 fn SavedSource.choices_keep_lap_until_restart(self) -> Bool {
   restart = @steps_before_restart()
